@@ -1,0 +1,2 @@
+# fractions
+Exact fractions in lowest terms, over an integer type that you choose.

@@ -1,0 +1,3 @@
+// Exact fractions in lowest terms, over an integer type that you choose.
+
+pub module
