@@ -2,8 +2,12 @@
 
 pub module
 
+must not panic
+
 part whole
 
+import ./core/exact { Exact, lowest_terms }
+import ./core/factors { are_coprime }
 import ./core/ratio { Ratio }
 
 // Why a call has no answer.
@@ -23,6 +27,7 @@ Problem is Shown {
 // A fraction in lowest terms, with its sign in the numerator. Zero is 0/1. Each value has just one
 // form, so `==` compares values, and a fraction can be the key of a Map.
 pub type Fraction<T: Whole> { pub readonly numerator: T, pub readonly denominator: T }
+  claim @denominator.wide() > 0 and are_coprime(@numerator.wide(), @denominator.wide())
 
 Fraction is Equal
 
@@ -36,24 +41,57 @@ Fraction<T> is Shown {
 // Returns numerator / denominator in lowest terms. It can only overflow when a negative denominator
 // gives up its sign, as in 1 / -128 for an i8.
 pub fn Fraction.new(numerator: T, denominator: T) -> Fraction<T> fails Problem {
+  spec answer = lowest_terms(numerator.wide(), denominator.wide())
+
+  claim if denominator.wide() == 0 {
+    fails :division_by_zero
+  } else if fits<T>(answer) {
+    succeeds and result.exact() == answer
+  } else {
+    fails :overflow
+  }
+
   if denominator.wide() == 0 { fail :division_by_zero }
   narrow<T>(ratio.reduce(numerator.wide(), denominator.wide()))
 }
 
 pub fn Fraction.whole(number: T) -> Fraction<T> {
+  claim result.numerator == number and result.is_whole()
+
+  proof factors.coprime_by_sum(number.wide(), 1, 0, 1)
   Fraction { numerator: number, denominator: T.narrow(1) }
 }
 
 pub fn Fraction.is_whole(self) -> Bool { @denominator.wide() == 1 }
 
 // Returns the same fraction over another integer type.
-pub fn Fraction.convert<T, U: Whole>(self) -> Fraction<U> fails Problem { narrow<U>(@ratio()) }
+pub fn Fraction.convert<T, U: Whole>(self) -> Fraction<U> fails Problem {
+  claim if fits<U>(@exact()) { succeeds and result.exact() == @exact() } else { fails :overflow }
+
+  narrow<U>(@ratio())
+}
 
 fn Fraction.ratio(self) -> Ratio {
-  Ratio { numerator: @numerator.wide(), denominator: @denominator.wide() }
+  claim result.exact() == @exact()
+
+  Ratio(@numerator.wide(), @denominator.wide())
 }
 
 fn narrow<T: Whole>(answer: Ratio) -> Fraction<T> fails Problem {
+  spec terms = answer.exact()
+
+  claim if fits<T>(terms) { succeeds and result.exact() == terms } else { fails :overflow }
+
   if not holds<T>(answer.numerator) or not holds<T>(answer.denominator) { fail :overflow }
   Fraction { numerator: T.narrow(answer.numerator), denominator: T.narrow(answer.denominator) }
+}
+
+// The claims above are written in terms of these two.
+
+internal spec fn Fraction.exact(self) -> Exact {
+  Exact { numerator: @numerator.wide(), denominator: @denominator.wide() }
+}
+
+internal spec fn fits<T: Whole>(terms: Exact) -> Bool {
+  T.lowest <= terms.numerator <= T.highest and T.lowest <= terms.denominator <= T.highest
 }

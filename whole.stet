@@ -10,9 +10,13 @@ pub type Wide = ratio.Wide
 pub trait Whole: Plain + Key + Shown {
   internal const lowest: Wide
   internal const highest: Wide
+
   internal wide(self) -> Wide uses nothing
+    claim Self.lowest <= result <= Self.highest and Self.lowest <= 0 < Self.highest
+
   internal narrow(number: i128) -> Self uses nothing
     require Self.lowest <= number <= Self.highest
+    claim result.wide() == number
 }
 
 fn holds<T: Whole>(number: i128) -> Bool { T.lowest <= number <= T.highest }

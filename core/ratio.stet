@@ -1,23 +1,53 @@
 // The one kind of fraction that all the work is done in, whichever integer type the caller chose.
 
+import ./exact { Exact, lowest_terms }
+import ./factors { are_coprime }
+
 pub const widest = 0xffff_ffff_ffff_ffff
 
 // Holds any integer of up to 64 bits, and its negative.
 pub type Wide = i128 where -widest <= it <= widest
 
-pub data Ratio { numerator: Wide, denominator: Wide } where denominator > 0
+pub type Ratio { pub readonly numerator: Wide, pub readonly denominator: Wide }
+  where denominator > 0
+  claim are_coprime(@numerator, @denominator)
+
+pub spec fn Ratio.exact(self) -> Exact {
+  Exact { numerator: @numerator, denominator: @denominator }
+}
+
+// For terms that are known to have no common factor.
+pub fn Ratio.new(numerator: Wide, denominator: Wide) -> Ratio {
+  require denominator > 0
+  proved require are_coprime(numerator, denominator)
+  claim result.numerator == numerator and result.denominator == denominator
+
+  Ratio { numerator, denominator }
+}
 
 pub fn reduce(numerator: Wide, denominator: Wide) -> Ratio {
   require denominator != 0
+  claim result.exact() == lowest_terms(numerator, denominator)
 
-  common = gcd(numerator, denominator) * denominator.sign()
-  Ratio { numerator: numerator / common, denominator: denominator / common }
+  proof exact.lowest_terms_are_right(numerator, denominator)
+  proof unfold lowest_terms(numerator, denominator)
+  common = gcd(numerator, denominator)
+  top = numerator / common
+  bottom = denominator / common
+  if denominator < 0 { Ratio(-top, -bottom) } else { Ratio(top, bottom) }
 }
 
 // Euclid's algorithm. It works in u64s, which the processor divides in one instruction.
 pub fn gcd(a: Wide, b: Wide) -> Wide {
+  claim result == factors.gcd(a, b)
+
+  proof factors.gcd_ignores_signs(a, b)
   var larger = u64(a.abs()), smaller = u64(b.abs())
   while smaller > 0 {
+    invariant factors.gcd(larger, smaller) == factors.gcd(a, b)
+    decreases smaller
+
+    proof unfold factors.gcd(larger, smaller)
     remainder = larger % smaller
     larger = smaller
     smaller = remainder

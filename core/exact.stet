@@ -1,0 +1,59 @@
+// The fractions that claims are about, whose terms have no limit. None of this is compiled.
+
+import ./factors { are_coprime, gcd }
+
+pub spec data Exact { numerator: Int, denominator: Int }
+
+pub spec fn Exact.is_in_lowest_terms(self) -> Bool {
+  @denominator > 0 and are_coprime(@numerator, @denominator)
+}
+
+pub spec fn Exact.has_value(self, numerator: Int, denominator: Int) -> Bool {
+  @numerator * denominator == numerator * @denominator
+}
+
+// The one way to write numerator / denominator in lowest terms. `lowest_terms_are_right` says so.
+pub spec fn lowest_terms(numerator: Int, denominator: Int) -> Exact {
+  opaque
+
+  if denominator == 0 { return Exact { numerator: 0, denominator: 0 } }
+  common = gcd(numerator, denominator)
+  sign = if denominator < 0 { -1 } else { 1 }
+  Exact { numerator: numerator / common * sign, denominator: denominator / common * sign }
+}
+
+pub proof fn lowest_terms_are_right(numerator: Int, denominator: Int) {
+  require denominator != 0
+  claim lowest_terms(numerator, denominator).is_in_lowest_terms()
+  claim lowest_terms(numerator, denominator).has_value(numerator, denominator)
+
+  unfold lowest_terms(numerator, denominator)
+  factors.canceling_leaves_coprime(numerator, denominator)
+  common = gcd(numerator, denominator)
+  sign = if denominator < 0 { -1 } else { 1 }
+  (top, bottom) = (numerator / common, denominator / common)
+  factors.factors_are_coprime(top, bottom, top * sign, sign, bottom * sign, sign)
+  prove top * denominator == numerator * bottom
+}
+
+pub proof fn one_form_for_each_value(a: Exact, b: Exact) {
+  require a.is_in_lowest_terms(), b.is_in_lowest_terms(), a.has_value(b.numerator, b.denominator)
+  claim a == b
+
+  factors.equal_terms_are_multiples(a.numerator, a.denominator, b.numerator, b.denominator)
+  factors.equal_terms_are_multiples(b.numerator, b.denominator, a.numerator, a.denominator)
+  prove a.denominator <= b.denominator
+  prove b.denominator <= a.denominator
+}
+
+// This is how code shows that it has found the lowest terms, by whatever route.
+pub proof fn found_lowest_terms(found: Exact, numerator: Int, denominator: Int) {
+  require denominator != 0, found.is_in_lowest_terms(), found.has_value(numerator, denominator)
+  claim lowest_terms(numerator, denominator) == found
+
+  lowest_terms_are_right(numerator, denominator)
+  lowest = lowest_terms(numerator, denominator)
+  prove found.numerator * lowest.denominator * denominator
+    == lowest.numerator * found.denominator * denominator
+  one_form_for_each_value(found, lowest)
+}
