@@ -71,6 +71,26 @@ pub fn Fraction.convert<T, U: Whole>(self) -> Fraction<U> fails Problem {
   narrow<U>(@ratio())
 }
 
+// Returns -1, 0 or 1, as the fraction is negative, zero or positive.
+pub fn Fraction.sign(self) -> Int { Int(@numerator.wide().sign()) }
+
+// Returns -1, 0 or 1, as this fraction is less than, equal to or greater than the other.
+pub fn Fraction.compare(self, other: Fraction<T>) -> Int {
+  claim -1 <= result <= 1
+  claim (result < 0) == @exact().is_below(other.exact())
+  claim (result > 0) == other.exact().is_below(@exact())
+
+  @ratio().compare(other.ratio())
+}
+
+// A fraction has no `<`, since that would compare the numerators first. To sort a list, write
+// `list.sort_with((a, b) => a.is_less_than(b))`.
+pub fn Fraction.is_less_than(self, other: Fraction<T>) -> Bool {
+  claim result == @exact().is_below(other.exact())
+
+  @compare(other) < 0
+}
+
 fn Fraction.ratio(self) -> Ratio {
   claim result.exact() == @exact()
 

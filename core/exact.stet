@@ -12,6 +12,10 @@ pub spec fn Exact.has_value(self, numerator: Int, denominator: Int) -> Bool {
   @numerator * denominator == numerator * @denominator
 }
 
+pub spec fn Exact.is_below(self, other: Exact) -> Bool {
+  @numerator * other.denominator < other.numerator * @denominator
+}
+
 // The one way to write numerator / denominator in lowest terms. `lowest_terms_are_right` says so.
 pub spec fn lowest_terms(numerator: Int, denominator: Int) -> Exact {
   opaque

@@ -1,5 +1,6 @@
 // The one kind of fraction that all the work is done in, whichever integer type the caller chose.
 
+import u128
 import ./exact { Exact, lowest_terms }
 import ./factors { are_coprime }
 
@@ -54,4 +55,24 @@ pub fn gcd(a: Wide, b: Wide) -> Wide {
   }
 
   larger
+}
+
+// The cross products are taken without their signs, since two u64s can overflow even an i128.
+pub fn Ratio.compare(self, other: Ratio) -> Int {
+  claim result
+    == if @exact().is_below(other.exact()) {
+      -1
+    } else if other.exact().is_below(@exact()) {
+      1
+    } else {
+      0
+    }
+
+  sign = Int(@numerator.sign())
+  other_sign = Int(other.numerator.sign())
+  if sign != other_sign { return (sign - other_sign).sign() }
+
+  mine = u128.mul_wide(u64(@numerator.abs()), u64(other.denominator))
+  theirs = u128.mul_wide(u64(other.numerator.abs()), u64(@denominator))
+  if mine.less(theirs) { -sign } else if theirs.less(mine) { sign } else { 0 }
 }
