@@ -91,6 +91,39 @@ pub fn Fraction.is_less_than(self, other: Fraction<T>) -> Bool {
   @compare(other) < 0
 }
 
+// The arithmetic below fails with :overflow only if the answer itself doesn't fit, however large
+// the steps on the way to it are.
+
+pub fn Fraction.add(self, other: Fraction<T>) -> Fraction<T> fails Problem {
+  narrow<T>(@ratio().add(other.ratio()) else fail :overflow)
+}
+
+pub fn Fraction.sub(self, other: Fraction<T>) -> Fraction<T> fails Problem {
+  narrow<T>(@ratio().add(other.ratio().negated()) else fail :overflow)
+}
+
+pub fn Fraction.mul(self, other: Fraction<T>) -> Fraction<T> fails Problem {
+  narrow<T>(@ratio().mul(other.ratio()) else fail :overflow)
+}
+
+pub fn Fraction.div(self, other: Fraction<T>) -> Fraction<T> fails Problem {
+  divisor = other.ratio()
+  if divisor.numerator == 0 { fail :division_by_zero }
+  narrow<T>(@ratio().mul(divisor.reciprocal()) else fail :overflow)
+}
+
+pub fn Fraction.neg(self) -> Fraction<T> fails Problem { narrow<T>(@ratio().negated()) }
+
+pub fn Fraction.abs(self) -> Fraction<T> fails Problem {
+  if @sign() < 0 { @neg() } else { self }
+}
+
+pub fn Fraction.reciprocal(self) -> Fraction<T> fails Problem {
+  divisor = @ratio()
+  if divisor.numerator == 0 { fail :division_by_zero }
+  narrow<T>(divisor.reciprocal())
+}
+
 fn Fraction.ratio(self) -> Ratio {
   claim result.exact() == @exact()
 

@@ -76,3 +76,41 @@ pub fn Ratio.compare(self, other: Ratio) -> Int {
   theirs = u128.mul_wide(u64(other.numerator.abs()), u64(@denominator))
   if mine.less(theirs) { -sign } else if theirs.less(mine) { sign } else { 0 }
 }
+
+pub fn Ratio.negated(self) -> Ratio { Ratio(-@numerator, @denominator) }
+
+pub fn Ratio.reciprocal(self) -> Ratio {
+  require @numerator != 0
+
+  if @numerator < 0 { Ratio(-@denominator, -@numerator) } else { Ratio(@denominator, @numerator) }
+}
+
+// Each numerator is canceled against the other's denominator first, which leaves the products in
+// lowest terms. So if they don't fit, nothing would.
+pub fn Ratio.mul(self, other: Ratio) -> Ratio? {
+  first = gcd(@numerator, other.denominator)
+  second = gcd(other.numerator, @denominator)
+  numerator = try product(@numerator / first, other.numerator / second)
+  denominator = try product(@denominator / second, other.denominator / first)
+  Ratio(numerator, denominator)
+}
+
+// Adds over the least common denominator (Knuth, 4.5.1). After that, only the factor that the two
+// denominators share can still cancel.
+pub fn Ratio.add(self, other: Ratio) -> Ratio? {
+  shared = gcd(@denominator, other.denominator)
+  mine = @denominator / shared
+  theirs = other.denominator / shared
+
+  // Only u64s can overflow here, and only if the answer is far too large.
+  left = try @numerator.checked_mul(theirs)
+  right = try other.numerator.checked_mul(mine)
+  total = try left.checked_add(right)
+
+  common = gcd(shared, total % shared)
+  numerator = try Wide.of(total / common)
+  denominator = try product(mine, other.denominator / common)
+  Ratio(numerator, denominator)
+}
+
+fn product(a: i128, b: i128) -> Wide? { Wide.of(try a.checked_mul(b)) }

@@ -2,7 +2,7 @@
 // and never overflows.
 
 import big { Integer }
-import fractions { Fraction, Whole }
+import fractions { Fraction, Problem, Whole }
 
 pub data Model { top: Integer, bottom: Integer }
 
@@ -21,8 +21,31 @@ pub fn Model.sub(self, other: Model) -> Model {
   }
 }
 
+pub fn Model.neg(self) -> Model { Model { top: @top.neg(), bottom: @bottom } }
+pub fn Model.add(self, other: Model) -> Model { @sub(other.neg()) }
+pub fn Model.flipped(self) -> Model { Model { top: @bottom, bottom: @top } }
+
+pub fn Model.mul(self, other: Model) -> Model {
+  Model { top: @top.mul(other.top), bottom: @bottom.mul(other.bottom) }
+}
+
 pub fn Model.sign(self) -> Int { @top.sign() * @bottom.sign() }
 pub fn Model.compare(self, other: Model) -> Int { @sub(other).sign() }
+
+// What the package should answer: the lowest terms, or the name of a problem.
+pub fn Model.outcome(self, lowest: i128, highest: i128) -> Text {
+  common = @top.magnitude.gcd(@bottom.magnitude).to_integer().mul_int(@bottom.sign())
+  top = @top.div_rounded(common, :down) else return "division_by_zero"
+  bottom = @bottom.div_rounded(common, :down) else return "division_by_zero"
+  fit = [top, bottom].all(term => term.to_i128() is some(n) and lowest <= n <= highest)
+  if fit { "{top}/{bottom}" } else { "overflow" }
+}
+
+// What the package did answer, in the same form.
+pub fn outcome<T: Whole>(call: fn() -> Fraction<T> fails Problem) -> Text {
+  answer = call() catch problem { return problem.name }
+  "{answer.numerator}/{answer.denominator}"
+}
 
 // Every fraction that can be made from two of these numbers.
 pub fn fractions_of<T: Whole>(numbers: [T]) -> List<Fraction<T>> {
