@@ -95,30 +95,72 @@ pub fn Fraction.is_less_than(self, other: Fraction<T>) -> Bool {
 // the steps on the way to it are.
 
 pub fn Fraction.add(self, other: Fraction<T>) -> Fraction<T> fails Problem {
+  spec answer = @exact().plus(other.exact())
+
+  claim if fits<T>(answer) { succeeds and result.exact() == answer } else { fails :overflow }
+
   narrow<T>(@ratio().add(other.ratio()) else fail :overflow)
 }
 
 pub fn Fraction.sub(self, other: Fraction<T>) -> Fraction<T> fails Problem {
+  spec answer = @exact().plus(other.exact().negated())
+
+  claim if fits<T>(answer) { succeeds and result.exact() == answer } else { fails :overflow }
+
   narrow<T>(@ratio().add(other.ratio().negated()) else fail :overflow)
 }
 
 pub fn Fraction.mul(self, other: Fraction<T>) -> Fraction<T> fails Problem {
+  spec answer = @exact().times(other.exact())
+
+  claim if fits<T>(answer) { succeeds and result.exact() == answer } else { fails :overflow }
+
   narrow<T>(@ratio().mul(other.ratio()) else fail :overflow)
 }
 
 pub fn Fraction.div(self, other: Fraction<T>) -> Fraction<T> fails Problem {
+  spec answer = @exact().times(other.exact().reciprocal())
+
+  claim if other.exact().numerator == 0 {
+    fails :division_by_zero
+  } else if fits<T>(answer) {
+    succeeds and result.exact() == answer
+  } else {
+    fails :overflow
+  }
+
   divisor = other.ratio()
   if divisor.numerator == 0 { fail :division_by_zero }
   narrow<T>(@ratio().mul(divisor.reciprocal()) else fail :overflow)
 }
 
-pub fn Fraction.neg(self) -> Fraction<T> fails Problem { narrow<T>(@ratio().negated()) }
+pub fn Fraction.neg(self) -> Fraction<T> fails Problem {
+  spec answer = @exact().negated()
+
+  claim if fits<T>(answer) { succeeds and result.exact() == answer } else { fails :overflow }
+
+  narrow<T>(@ratio().negated())
+}
 
 pub fn Fraction.abs(self) -> Fraction<T> fails Problem {
+  spec answer = if @exact().numerator < 0 { @exact().negated() } else { @exact() }
+
+  claim if fits<T>(answer) { succeeds and result.exact() == answer } else { fails :overflow }
+
   if @sign() < 0 { @neg() } else { self }
 }
 
 pub fn Fraction.reciprocal(self) -> Fraction<T> fails Problem {
+  spec answer = @exact().reciprocal()
+
+  claim if @exact().numerator == 0 {
+    fails :division_by_zero
+  } else if fits<T>(answer) {
+    succeeds and result.exact() == answer
+  } else {
+    fails :overflow
+  }
+
   divisor = @ratio()
   if divisor.numerator == 0 { fail :division_by_zero }
   narrow<T>(divisor.reciprocal())

@@ -26,6 +26,23 @@ pub spec fn lowest_terms(numerator: Int, denominator: Int) -> Exact {
   Exact { numerator: numerator / common * sign, denominator: denominator / common * sign }
 }
 
+pub spec fn Exact.plus(self, other: Exact) -> Exact {
+  lowest_terms(
+    @numerator * other.denominator + other.numerator * @denominator,
+    @denominator * other.denominator,
+  )
+}
+
+pub spec fn Exact.negated(self) -> Exact {
+  Exact { numerator: -@numerator, denominator: @denominator }
+}
+
+pub spec fn Exact.times(self, other: Exact) -> Exact {
+  lowest_terms(@numerator * other.numerator, @denominator * other.denominator)
+}
+
+pub spec fn Exact.reciprocal(self) -> Exact { lowest_terms(@denominator, @numerator) }
+
 pub proof fn lowest_terms_are_right(numerator: Int, denominator: Int) {
   require denominator != 0
   claim lowest_terms(numerator, denominator).is_in_lowest_terms()

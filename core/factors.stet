@@ -126,3 +126,27 @@ pub proof fn equal_terms_are_multiples(p: Int, q: Int, n: Int, d: Int) {
   divides_exactly(d, q, n * x + d * y)
   prove (d / q * p - n) * q == 0
 }
+
+pub proof fn product_is_coprime(a: Int, b: Int, other: Int) {
+  require are_coprime(a, other), are_coprime(b, other)
+
+  claim are_coprime(a * b, other) and are_coprime(other, a * b)
+
+  bezout_gives_gcd(a, other)
+  bezout_gives_gcd(b, other)
+  (x, y) = bezout(a, other)
+  (u, v) = bezout(b, other)
+  prove (a * x + other * y) * (b * u + other * v) == 1
+  coprime_by_sum(a * b, other, x * u, a * x * v + y * (b * u + other * v))
+  coprime_by_sum(other, a * b, a * x * v + y * (b * u + other * v), x * u)
+}
+
+pub proof fn adding_a_multiple_keeps_coprime(a: Int, b: Int, times: Int) {
+  require are_coprime(a, b)
+
+  claim are_coprime(a + times * b, b)
+
+  bezout_gives_gcd(a, b)
+  (x, y) = bezout(a, b)
+  coprime_by_sum(a + times * b, b, x, y - times * x)
+}

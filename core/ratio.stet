@@ -1,5 +1,7 @@
 // The one kind of fraction that all the work is done in, whichever integer type the caller chose.
 
+part lemmas/ratio
+
 import u128
 import ./exact { Exact, lowest_terms }
 import ./factors { are_coprime }
@@ -77,17 +79,46 @@ pub fn Ratio.compare(self, other: Ratio) -> Int {
   if mine.less(theirs) { -sign } else if theirs.less(mine) { sign } else { 0 }
 }
 
-pub fn Ratio.negated(self) -> Ratio { Ratio(-@numerator, @denominator) }
+pub fn Ratio.negated(self) -> Ratio {
+  claim result.numerator == -@numerator and result.denominator == @denominator
+
+  proof factors.factors_are_coprime(@numerator, @denominator, -@numerator, -1, @denominator, 1)
+  Ratio(-@numerator, @denominator)
+}
 
 pub fn Ratio.reciprocal(self) -> Ratio {
   require @numerator != 0
 
-  if @numerator < 0 { Ratio(-@denominator, -@numerator) } else { Ratio(@denominator, @numerator) }
+  claim result.numerator == @denominator * @numerator.sign()
+    and result.denominator == @numerator.abs()
+  claim result.exact() == lowest_terms(@denominator, @numerator)
+
+  sign = @numerator.sign()
+  proof {
+    factors.factors_are_coprime(
+      @numerator,
+      @denominator,
+      @numerator * sign,
+      sign,
+      @denominator * sign,
+      sign,
+    )
+    exact.found_lowest_terms(
+      Exact { numerator: @denominator * sign, denominator: @numerator * sign },
+      @denominator,
+      @numerator,
+    )
+  }
+
+  Ratio(@denominator * sign, @numerator * sign)
 }
 
 // Each numerator is canceled against the other's denominator first, which leaves the products in
 // lowest terms. So if they don't fit, nothing would.
 pub fn Ratio.mul(self, other: Ratio) -> Ratio? {
+  claim is_answer(result, @exact().times(other.exact()))
+
+  proof product_is_reduced(@numerator, @denominator, other.numerator, other.denominator)
   first = gcd(@numerator, other.denominator)
   second = gcd(other.numerator, @denominator)
   numerator = try product(@numerator / first, other.numerator / second)
@@ -98,6 +129,15 @@ pub fn Ratio.mul(self, other: Ratio) -> Ratio? {
 // Adds over the least common denominator (Knuth, 4.5.1). After that, only the factor that the two
 // denominators share can still cancel.
 pub fn Ratio.add(self, other: Ratio) -> Ratio? {
+  claim is_answer(result, @exact().plus(other.exact()))
+
+  proof {
+    sum_is_reduced(@numerator, @denominator, other.numerator, other.denominator)
+    if is_wide(@exact().plus(other.exact())) {
+      steps_of_sum_fit(@numerator, @denominator, other.numerator, other.denominator)
+    }
+  }
+
   shared = gcd(@denominator, other.denominator)
   mine = @denominator / shared
   theirs = other.denominator / shared
@@ -113,4 +153,17 @@ pub fn Ratio.add(self, other: Ratio) -> Ratio? {
   Ratio(numerator, denominator)
 }
 
-fn product(a: i128, b: i128) -> Wide? { Wide.of(try a.checked_mul(b)) }
+fn product(a: i128, b: i128) -> Wide? {
+  claim if -widest <= a * b <= widest { result is some(n) and n == a * b } else { result is none }
+
+  Wide.of(try a.checked_mul(b))
+}
+
+spec fn is_wide(terms: Exact) -> Bool {
+  -widest <= terms.numerator <= widest and terms.denominator <= widest
+}
+
+// A Ratio is given exactly when one can hold the answer.
+pub spec fn is_answer(given: Ratio?, answer: Exact) -> Bool {
+  if given is some(ratio) { ratio.exact() == answer } else { not is_wide(answer) }
+}
