@@ -9,17 +9,20 @@ part whole
 import ./core/exact { Exact, lowest_terms }
 import ./core/factors { are_coprime }
 import ./core/ratio { Ratio }
+import ./core/rounding { rounded }
 
 // Why a call has no answer.
 pub type Problem =
   | division_by_zero
-  | overflow  // The exact answer, in lowest terms, doesn't fit the integer type.
+  | overflow      // The exact answer, in lowest terms, doesn't fit the integer type.
+  | not_positive  // A denominator to round to, or a limit on one, is 0 or less.
 
 Problem is Shown {
   fn text(self) -> Text {
     match self {
       :division_by_zero => "division by zero"
       :overflow => "the answer doesn't fit the integer type"
+      :not_positive => "the denominator has to be at least 1"
     }
   }
 }
@@ -164,6 +167,57 @@ pub fn Fraction.reciprocal(self) -> Fraction<T> fails Problem {
   divisor = @ratio()
   if divisor.numerator == 0 { fail :division_by_zero }
   narrow<T>(divisor.reciprocal())
+}
+
+// Rounds to a whole number. The rules are :floor, :ceiling, :down (toward 0), :up (away from 0),
+// and for the nearest, :half_up, :half_down and :half_even.
+pub fn Fraction.round(self, rule: Round) -> T {
+  claim result.wide() == rounded(@exact().numerator, @exact().denominator, rule)
+
+  T.narrow(rounding.round(@ratio(), rule))
+}
+
+// Returns this fraction of an amount, such as 9/16 of a picture's width, rounded to a whole number.
+// Only that number has to fit.
+pub fn Fraction.scale(self, amount: T, rule: Round) -> T fails Problem {
+  spec answer = rounded(@exact().numerator * amount.wide(), @exact().denominator, rule)
+
+  claim if T.lowest <= answer <= T.highest {
+    succeeds and result.wide() == answer
+  } else {
+    fails :overflow
+  }
+
+  scaled = rounding.scale(@ratio(), amount.wide(), rule) else fail :overflow
+  if not holds<T>(scaled) { fail :overflow }
+  T.narrow(scaled)
+}
+
+// Rounds to a multiple of 1/denominator, such as to eighths of a cup.
+pub fn Fraction.round_to(self, denominator: T, rule: Round) -> Fraction<T> fails Problem {
+  spec count = rounded(@exact().numerator * denominator.wide(), @exact().denominator, rule)
+  spec answer = lowest_terms(count, denominator.wide())
+
+  claim if denominator.wide() <= 0 {
+    fails :not_positive
+  } else if fits<T>(answer) {
+    succeeds and result.exact() == answer
+  } else {
+    fails :overflow
+  }
+
+  narrow<T>(rounding.round_to(@ratio(), positive(denominator), rule) else fail :overflow)
+}
+
+fn positive<T: Whole>(denominator: T) -> Wide fails Problem {
+  claim if denominator.wide() > 0 {
+    succeeds and result == denominator.wide()
+  } else {
+    fails :not_positive
+  }
+
+  if denominator.wide() <= 0 { fail :not_positive }
+  denominator.wide()
 }
 
 fn Fraction.ratio(self) -> Ratio {
