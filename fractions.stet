@@ -10,6 +10,7 @@ import ./core/exact { Exact, lowest_terms }
 import ./core/factors { are_coprime }
 import ./core/ratio { Ratio }
 import ./core/rounding { rounded }
+import ./core/search
 
 // Why a call has no answer.
 pub type Problem =
@@ -207,6 +208,14 @@ pub fn Fraction.round_to(self, denominator: T, rule: Round) -> Fraction<T> fails
   }
 
   narrow<T>(rounding.round_to(@ratio(), positive(denominator), rule) else fail :overflow)
+}
+
+// Returns the closest fraction whose denominator is at most max_denominator. Of two that are
+// equally close, it's the one with the smaller denominator, or else the one nearer to 0. It never
+// overflows.
+pub fn Fraction.closest(self, max_denominator: T) -> Fraction<T> fails Problem {
+  target = @ratio()
+  narrow<T>(search.closest(target.numerator, target.denominator, positive(max_denominator)))
 }
 
 fn positive<T: Whole>(denominator: T) -> Wide fails Problem {
