@@ -214,6 +214,14 @@ pub fn Fraction.round_to(self, denominator: T, rule: Round) -> Fraction<T> fails
 // equally close, it's the one with the smaller denominator, or else the one nearer to 0. It never
 // overflows.
 pub fn Fraction.closest(self, max_denominator: T) -> Fraction<T> fails Problem {
+  spec limit = max_denominator.wide()
+
+  claim if limit > 0 {
+    succeeds and result.exact().is_closest(@exact(), limit)
+  } else {
+    fails :not_positive
+  }
+
   target = @ratio()
   narrow<T>(search.closest(target.numerator, target.denominator, positive(max_denominator)))
 }

@@ -1,6 +1,6 @@
 // The fractions that claims are about, whose terms have no limit. None of this is compiled.
 
-import ./factors { are_coprime, gcd }
+import ./factors { are_coprime, gcd, magnitude }
 
 pub spec data Exact { numerator: Int, denominator: Int }
 
@@ -14,6 +14,19 @@ pub spec fn Exact.has_value(self, numerator: Int, denominator: Int) -> Bool {
 
 pub spec fn Exact.is_below(self, other: Exact) -> Bool {
   @numerator * other.denominator < other.numerator * @denominator
+}
+
+// Whether |self - target| < |other - target|, with the denominators multiplied out.
+pub spec fn Exact.is_closer(self, other: Exact, target: Exact) -> Bool {
+  mine = magnitude(@numerator * target.denominator - target.numerator * @denominator)
+  theirs = magnitude(other.numerator * target.denominator - target.numerator * other.denominator)
+  mine * other.denominator < theirs * @denominator
+}
+
+pub spec fn Exact.is_closest(self, target: Exact, limit: Int) -> Bool {
+  @denominator <= limit and every other: Exact {
+    if 0 < other.denominator <= limit { not other.is_closer(self, target) }
+  }
 }
 
 // The one way to write numerator / denominator in lowest terms. `lowest_terms_are_right` says so.
