@@ -15,8 +15,9 @@ import ./core/search
 // Why a call has no answer.
 pub type Problem =
   | division_by_zero
-  | overflow      // The exact answer, in lowest terms, doesn't fit the integer type.
-  | not_positive  // A denominator to round to, or a limit on one, is 0 or less.
+  | overflow         // The exact answer, in lowest terms, doesn't fit the integer type.
+  | not_positive     // A denominator to round to, or a limit on one, is 0 or less.
+  | nothing_between  // The two ends are equal, and were left out.
 
 Problem is Shown {
   fn text(self) -> Text {
@@ -24,6 +25,7 @@ Problem is Shown {
       :division_by_zero => "division by zero"
       :overflow => "the answer doesn't fit the integer type"
       :not_positive => "the denominator has to be at least 1"
+      :nothing_between => "there is no fraction between two equal ones"
     }
   }
 }
@@ -224,6 +226,20 @@ pub fn Fraction.closest(self, max_denominator: T) -> Fraction<T> fails Problem {
 
   target = @ratio()
   narrow<T>(search.closest(target.numerator, target.denominator, positive(max_denominator)))
+}
+
+// Whether two fractions count as being between themselves.
+pub type Ends = excluded | included
+
+// Returns the simplest fraction between this one and the other, in either order. No other there has
+// a smaller denominator, or a numerator that's nearer to 0. If the ends are included it can't fail.
+pub fn Fraction.simplest_between(self, other: Fraction<T>, ends: Ends = :excluded) -> Fraction<T>
+    fails Problem {
+  order = @compare(other)
+  if order == 0 and ends == :excluded { fail :nothing_between }
+  (low, high) = if order <= 0 { (self, other) } else { (other, self) }
+  margin = if ends == :included { 1 } else { 0 }
+  narrow<T>(search.simplest(low.ratio(), high.ratio(), margin) else fail :overflow)
 }
 
 fn positive<T: Whole>(denominator: T) -> Wide fails Problem {

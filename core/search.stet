@@ -81,3 +81,38 @@ pub fn closest(n: Wide, d: Divisor, limit: Wide) -> Ratio {
 
   Ratio(best.top, best.bottom)
 }
+
+// Returns the simplest fraction from low to high, or none if a Ratio can't hold it. The margin is
+// 1 to include the two ends, and 0 to leave them out.
+pub fn simplest(low: Ratio, high: Ratio, margin: Margin) -> Ratio? {
+  if low.numerator >= margin { return simplest_positive(low, high, margin) }
+  if high.numerator > -margin { return Ratio(0, 1) }
+  (try simplest_positive(high.negated(), low.negated(), margin)).negated()
+}
+
+pub type Margin = Int where 0 <= it <= 1
+
+fn simplest_positive(low: Ratio, high: Ratio, margin: Margin) -> Ratio? {
+  // The search starts from 0 and infinity, and keeps the gap from each side to each end.
+  var left = Terms { top: 0, bottom: 1 }, right = Terms { top: 1, bottom: 0 }
+  var left_to_low: i128 = low.numerator, low_to_right: i128 = low.denominator
+  var left_to_high: i128 = high.numerator, high_to_right: i128 = high.denominator
+  loop {
+    if low_to_right <= left_to_low - margin {
+      // The mediant is too low.
+      steps = (left_to_low - margin) / low_to_right
+      left = left.toward(right, steps)
+      left_to_low -= steps * low_to_right
+      left_to_high -= steps * high_to_right
+    } else if left_to_high <= high_to_right - margin {
+      // The mediant is too high.
+      steps = (high_to_right - margin) / left_to_high
+      right = right.toward(left, steps)
+      high_to_right -= steps * left_to_high
+      low_to_right -= steps * left_to_low
+    } else {
+      mediant = left.toward(right, 1)
+      return Ratio(try Wide.of(mediant.top), try Wide.of(mediant.bottom))
+    }
+  }
+}
