@@ -235,10 +235,33 @@ pub type Ends = excluded | included
 // a smaller denominator, or a numerator that's nearer to 0. If the ends are included it can't fail.
 pub fn Fraction.simplest_between(self, other: Fraction<T>, ends: Ends = :excluded) -> Fraction<T>
     fails Problem {
+  spec a = @exact()
+  spec b = other.exact()
+  spec has_ends = ends == :included
+
+  claim if succeeds { result.exact().is_between(a, b, has_ends) }
+  claim every x: Exact {
+    if x.is_between(a, b, has_ends) {
+      if succeeds { result.exact().is_as_simple_as(x) } else { fails :overflow and not fits<T>(x) }
+    }
+  }
+
+  claim if has_ends { succeeds }
+
   order = @compare(other)
   if order == 0 and ends == :excluded { fail :nothing_between }
   (low, high) = if order <= 0 { (self, other) } else { (other, self) }
   margin = if ends == :included { 1 } else { 0 }
+  prove every x: Exact {
+    x.is_between(a, b, has_ends) == search.is_inside(x, low.exact(), high.exact(), margin)
+  } by {
+    search.between_is_inside(x, low.exact(), high.exact(), margin)
+  }
+
+  prove if has_ends {
+    search.is_inside(low.exact(), low.exact(), high.exact(), margin)
+  }
+
   narrow<T>(search.simplest(low.ratio(), high.ratio(), margin) else fail :overflow)
 }
 

@@ -29,6 +29,21 @@ pub spec fn Exact.is_closest(self, target: Exact, limit: Int) -> Bool {
   }
 }
 
+pub spec fn Exact.is_between(self, a: Exact, b: Exact, has_ends: Bool) -> Bool {
+  @denominator > 0
+    and if has_ends {
+      not (@is_below(a) and @is_below(b)) and not (a.is_below(self) and b.is_below(self))
+    } else {
+      (a.is_below(self) and @is_below(b)) or (b.is_below(self) and @is_below(a))
+    }
+}
+
+// The denominator is no larger, and the numerator is between 0 and the other's.
+pub spec fn Exact.is_as_simple_as(self, other: Exact) -> Bool {
+  @denominator <= other.denominator
+    and min(other.numerator, 0) <= @numerator <= max(other.numerator, 0)
+}
+
 // The one way to write numerator / denominator in lowest terms. `lowest_terms_are_right` says so.
 pub spec fn lowest_terms(numerator: Int, denominator: Int) -> Exact {
   opaque

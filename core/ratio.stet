@@ -159,7 +159,7 @@ fn product(a: i128, b: i128) -> Wide? {
   Wide.of(try a.checked_mul(b))
 }
 
-spec fn is_wide(terms: Exact) -> Bool {
+pub spec fn is_wide(terms: Exact) -> Bool {
   -widest <= terms.numerator <= widest and terms.denominator <= widest
 }
 
