@@ -8,6 +8,7 @@ part whole
 
 import ./core/exact { Exact, lowest_terms }
 import ./core/factors { are_coprime }
+import ./core/floats
 import ./core/ratio { Ratio }
 import ./core/rounding { rounded }
 import ./core/search
@@ -18,6 +19,7 @@ pub type Problem =
   | overflow         // The exact answer, in lowest terms, doesn't fit the integer type.
   | not_positive     // A denominator to round to, or a limit on one, is 0 or less.
   | nothing_between  // The two ends are equal, and were left out.
+  | not_finite       // A float is an infinity or a NaN.
 
 Problem is Shown {
   fn text(self) -> Text {
@@ -26,6 +28,7 @@ Problem is Shown {
       :overflow => "the answer doesn't fit the integer type"
       :not_positive => "the denominator has to be at least 1"
       :nothing_between => "there is no fraction between two equal ones"
+      :not_finite => "the float is an infinity or not a number"
     }
   }
 }
@@ -264,6 +267,24 @@ pub fn Fraction.simplest_between(self, other: Fraction<T>, ends: Ends = :exclude
 
   narrow<T>(search.simplest(low.ratio(), high.ratio(), margin) else fail :overflow)
 }
+
+// Returns the float's exact value, so 0.1 gives 3602879701896397/36028797018963968. For 1/10, use
+// `closest_to_float`.
+pub fn Fraction.from_float(x: F64) -> Fraction<T> fails Problem {
+  if not x.is_finite() { fail :not_finite }
+  narrow<T>(floats.exactly(x) else fail :overflow)
+}
+
+// Returns the closest fraction to the float's exact value, as `closest` does. If its numerator
+// doesn't fit, this fails with :overflow, and doesn't settle for a fraction that's further away.
+pub fn Fraction.closest_to_float(x: F64, max_denominator: T) -> Fraction<T> fails Problem {
+  limit = positive(max_denominator)
+  if not x.is_finite() { fail :not_finite }
+  narrow<T>(floats.closest(x, limit) else fail :overflow)
+}
+
+// Returns the nearest float, with a tie going to the even one.
+pub fn Fraction.to_float(self) -> F64 { floats.nearest_float(@ratio()) }
 
 fn positive<T: Whole>(denominator: T) -> Wide fails Problem {
   claim if denominator.wide() > 0 {

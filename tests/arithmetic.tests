@@ -35,7 +35,7 @@ fn check<T: Whole>(a: Fraction<T>, b: Fraction<T>, low: i128, high: i128) {
   expect outcome(() => a.mul(b)) == x.mul(y).outcome(low, high)
   expect outcome(() => a.div(b)) == x.mul(y.flipped()).outcome(low, high)
   expect outcome(() => a.neg()) == x.neg().outcome(low, high)
-  expect outcome(() => a.abs()) == (if x.sign() < 0 { x.neg() } else { x }).outcome(low, high)
+  expect outcome(() => a.abs()) == x.abs().outcome(low, high)
   expect outcome(() => a.reciprocal()) == x.flipped().outcome(low, high)
 }
 

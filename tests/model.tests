@@ -22,6 +22,7 @@ pub fn Model.sub(self, other: Model) -> Model {
 }
 
 pub fn Model.neg(self) -> Model { Model { top: @top.neg(), bottom: @bottom } }
+pub fn Model.abs(self) -> Model { Model { top: @top.abs(), bottom: @bottom.abs() } }
 pub fn Model.add(self, other: Model) -> Model { @sub(other.neg()) }
 pub fn Model.flipped(self) -> Model { Model { top: @bottom, bottom: @top } }
 

@@ -1,0 +1,92 @@
+import big { Integer }
+import fractions { Fraction, Whole }
+import ./model { Model, integer, outcome }
+
+test "a float's exact value" {
+  expect Fraction<Int>.from_float(-2.75) == Fraction(-11, 4)
+  expect Fraction<Int>.from_float(0.1) == Fraction(3_602_879_701_896_397, 1 << 55)
+  expect Fraction<u8>.from_float(-0.0) == Fraction<u8>.whole(0)
+  expect Fraction<i32>.from_float(0.1) fails :overflow
+  expect Fraction<Int>.from_float(
+    each(F64.nan(), F64.infinity(), -F64.infinity())
+  ) fails :not_finite
+}
+
+test "the fraction that a float stands for" {
+  expect Fraction.closest_to_float(0.1, 1000) == Fraction(1, 10)
+  expect Fraction.closest_to_float(-1.0 / 3.0, 1_000_000) == Fraction(-1, 3)
+  expect Fraction<u8>.closest_to_float(3.14159, 7) == Fraction<u8>(22, 7)
+  expect Fraction<u8>.closest_to_float(3.14159, 255) fails :overflow
+  expect Fraction<u8>.closest_to_float(-0.001, 255) == Fraction<u8>.whole(0)
+  expect Fraction.closest_to_float(F64.nan(), 10) fails :not_finite
+  expect Fraction.closest_to_float(0.5, 0) fails :not_positive
+}
+
+test "floats at the edges of what a u64 fraction holds" {
+  top = u64.max_value()
+  expect Fraction.closest_to_float(1.0.ldexp(-65), top) == Fraction<u64>.whole(0)
+  expect Fraction.closest_to_float(1.0000000000000002.ldexp(-65), top) == Fraction(1, top)
+  expect Fraction.closest_to_float(5e-324, top) == Fraction<u64>.whole(0)
+  expect Fraction.closest_to_float(18_446_744_073_709_549_568.0, top).numerator == top - 2047
+  expect Fraction.closest_to_float(1.0.ldexp(64), top) fails :overflow
+}
+
+// Every finite float is a whole number of 2^-1127ths.
+fn exact_value(x: F64) -> Model {
+  (fraction, exponent) = x.frexp()
+  mantissa = Integer.from_float(fraction.ldexp(53)) else never
+  Model { top: mantissa.shl(exponent + 1074), bottom: integer(1).shl(1127) }
+}
+
+fn check_exact_value(x: F64) {
+  value = exact_value(x)
+  expect outcome(() => Fraction<u64>.from_float(x)) == value.outcome(0, u64.max_value())
+  expect outcome(() => Fraction<Int>.from_float(x))
+    == value.outcome(Int.min_value(), Int.max_value())
+}
+
+test "exact values agree with big integers at every exponent" {
+  mantissa = each(1.0, -1.0, 1.5, -1.0000000000000002, 1.9999999999999998)
+  for exponent in -1074..=1023 { check_exact_value(mantissa.ldexp(exponent)) }
+}
+
+test "no fraction is closer to a float" (mantissa: i32, shift: u8, limit: u8) {
+  if limit == 0 { return }
+  x = (F64(mantissa) / 7.0).ldexp(-Int(shift % 40))
+  check_exact_value(x)
+
+  value = exact_value(x)
+  found = Fraction<Int>.closest_to_float(x, limit)
+  error = model.of(found).sub(value).abs()
+  expect found.denominator <= limit
+  for q in 1..=Int(limit) {
+    p = value.top.mul_int(q).div_rounded(value.bottom, :half_up) else never
+    expect Model { top: p, bottom: integer(q) }.sub(value).abs().compare(error) >= 0
+  }
+}
+
+fn check_nearest_floats<T: Whole>(numbers: [T]) {
+  for fraction in model.fractions_of(numbers) {
+    x = model.of(fraction)
+    expect x.top.divide_to_float(x.bottom) == fraction.to_float()
+  }
+}
+
+test "a fraction becomes the nearest float" {
+  expect Fraction(-1, 3).to_float() == -1.0 / 3.0
+
+  // Dividing the terms as floats gives 3002399751580330.5.
+  expect Fraction((1 << 53) + 1, 3).to_float() == 3_002_399_751_580_331.0
+  expect Fraction.whole((1 << 53) + 1).to_float() == 9_007_199_254_740_992.0
+
+  // This is above a tie by less than the quotient's last bit.
+  expect Fraction<u64>(0x8000_0000_0000_03ff, 0x7fff_ffff_ffff_ffff).to_float()
+    == 1.0000000000000002
+  check_nearest_floats(model.edges_of_int)
+  check_nearest_floats(model.edges_of_u64)
+}
+
+test "any fraction becomes the nearest float" (a: [Int; 4], b: [u64; 4]) {
+  check_nearest_floats(a)
+  check_nearest_floats(b)
+}
