@@ -9,6 +9,7 @@ part whole
 import ./core/exact { Exact, lowest_terms }
 import ./core/factors { are_coprime }
 import ./core/floats
+import ./core/printing
 import ./core/ratio { Ratio }
 import ./core/rounding { rounded }
 import ./core/search
@@ -20,6 +21,7 @@ pub type Problem =
   | not_positive     // A denominator to round to, or a limit on one, is 0 or less.
   | nothing_between  // The two ends are equal, and were left out.
   | not_finite       // A float is an infinity or a NaN.
+  | too_many_places  // A decimal is longer than the caller allowed.
 
 Problem is Shown {
   fn text(self) -> Text {
@@ -29,6 +31,7 @@ Problem is Shown {
       :not_positive => "the denominator has to be at least 1"
       :nothing_between => "there is no fraction between two equal ones"
       :not_finite => "the float is an infinity or not a number"
+      :too_many_places => "the decimal has more places than max_places allows"
     }
   }
 }
@@ -285,6 +288,21 @@ pub fn Fraction.closest_to_float(x: F64, max_denominator: T) -> Fraction<T> fail
 
 // Returns the nearest float, with a tie going to the even one.
 pub fn Fraction.to_float(self) -> F64 { floats.nearest_float(@ratio()) }
+
+// Returns the exact decimal, with the digits that repeat in parentheses, so 1/6 is "0.1(6)". There
+// can be nearly as many of those as the denominator, so it fails if there would be more than
+// max_places digits after the point.
+pub fn Fraction.to_decimal(self, max_places: Size) -> Text fails Problem {
+  printing.repeating(@ratio(), max_places) else fail :too_many_places
+}
+
+// Returns a decimal that's rounded to this many places. One that rounds to 0 has no minus sign.
+pub fn Fraction.to_fixed(self, places: Size, rule: Round) -> Text {
+  printing.fixed(@ratio(), places, rule)
+}
+
+// Returns the whole part and then the rest, as in "1 1/2" or "-2 3/4".
+pub fn Fraction.to_mixed(self) -> Text { printing.mixed(@ratio()) }
 
 fn positive<T: Whole>(denominator: T) -> Wide fails Problem {
   claim if denominator.wide() > 0 {

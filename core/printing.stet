@@ -1,0 +1,95 @@
+// Fractions as decimals and as mixed numbers.
+
+import ./ratio { Ratio, Wide }
+import ./rounding
+
+type Digit = u8 where it <= 9
+
+// Gives the digits after the point, one at a time.
+type LongDivision { remainder: Wide, divisor: Wide } where 0 <= remainder < divisor
+
+fn LongDivision.new(x: Ratio) -> LongDivision {
+  LongDivision { remainder: x.numerator.abs() % x.denominator, divisor: x.denominator }
+}
+
+fn LongDivision.next_digit(edit self) -> Digit {
+  tens = @remainder * 10
+  digit = tens / @divisor
+  @remainder = tens % @divisor
+  Digit(digit)
+}
+
+// Returns none if it would take more than max_places digits after the point.
+pub fn repeating(x: Ratio, max_places: Size) -> Text? {
+  if x.denominator == 1 { return "{x.numerator}" }
+
+  var division = LongDivision(x), text = "{minus(x)}{whole_part(x)}."
+  leading = places_before_cycle(x.denominator)
+  if leading > max_places { return none }
+  for _ in 0..leading { text.add_int(division.next_digit()) }
+  if division.remainder == 0 { return text }
+
+  // The cycle ends when its first remainder comes back, so no others have to be remembered.
+  first = division.remainder
+  text.push('(')
+  for _ in leading..max_places {
+    text.add_int(division.next_digit())
+    if division.remainder == first { return text + ")" }
+  }
+
+  none
+}
+
+// Each place before the cycle takes a 2, a 5 or both out of the denominator.
+fn places_before_cycle(denominator: Wide) -> Int {
+  require denominator > 0
+
+  var rest = denominator, fives = 0
+  while rest % 5 == 0 {
+    invariant rest > 0 and 0 <= 4 * fives <= denominator - rest
+    decreases rest
+
+    rest /= 5
+    fives += 1
+  }
+
+  max(fives, u64(denominator).trailing_zeros())
+}
+
+pub fn fixed(x: Ratio, places: Size, rule: Round) -> Text {
+  var division = LongDivision(x), digits = List<Digit>()
+  for _ in 0..places { digits.push(division.next_digit()) }
+
+  is_odd = if digits.last() is some(last) { last % 2 == 1 } else { whole_part(x) % 2 == 1 }
+  is_away = rounding.goes_away(rule, x.numerator < 0, is_odd, division.remainder, x.denominator)
+  has_carry = is_away and add_one(edit digits)
+  whole = whole_part(x) + i128(has_carry)
+
+  is_zero = whole == 0 and digits.all(digit => digit == 0)
+  var text = "{if is_zero { "" } else { minus(x) }}{whole}"
+  if places > 0 { text.push('.') }
+  for digit in digits { text.add_int(digit) }
+  text
+}
+
+// Adds one in the last place, and returns true if that carries out of the first.
+fn add_one(edit digits: [Digit]) -> Bool {
+  for at in reverse 0..digits.size {
+    digits[at] = (digits[at] + 1) % 10
+    if digits[at] != 0 { return false }
+  }
+
+  true
+}
+
+pub fn mixed(x: Ratio) -> Text {
+  if x.denominator == 1 { return "{x.numerator}" }
+  if whole_part(x) == 0 { return "{x.numerator}/{x.denominator}" }
+  "{minus(x)}{whole_part(x)} {x.numerator.abs() % x.denominator}/{x.denominator}"
+}
+
+fn minus(x: Ratio) -> Str {
+  if x.numerator < 0 { "-" } else { "" }
+}
+
+fn whole_part(x: Ratio) -> i128 { x.numerator.abs() / x.denominator }
