@@ -11,6 +11,7 @@ import ./core/factors { are_coprime }
 import ./core/floats
 import ./core/printing
 import ./core/ratio { Ratio }
+import ./core/reading
 import ./core/rounding { rounded }
 import ./core/search
 
@@ -22,6 +23,7 @@ pub type Problem =
   | nothing_between  // The two ends are equal, and were left out.
   | not_finite       // A float is an infinity or a NaN.
   | too_many_places  // A decimal is longer than the caller allowed.
+  | malformed        // A text isn't a fraction, a mixed number or a decimal.
 
 Problem is Shown {
   fn text(self) -> Text {
@@ -32,6 +34,7 @@ Problem is Shown {
       :nothing_between => "there is no fraction between two equal ones"
       :not_finite => "the float is an infinity or not a number"
       :too_many_places => "the decimal has more places than max_places allows"
+      :malformed => "the text isn't a number such as 3/4, 1 1/2, 0.75 or 0.1(6)"
     }
   }
 }
@@ -47,6 +50,13 @@ Fraction is Equal
 Fraction<T> is Shown {
   fn text(self) -> Text {
     if @is_whole() { "{@numerator}" } else { "{@numerator}/{@denominator}" }
+  }
+}
+
+// JSON and the other formats write a fraction as that text.
+pub Fraction<T> is FromText {
+  fn read(text: Str) -> Fraction<T>? {
+    Fraction<T>.parse(text) catch _ { none }
   }
 }
 
@@ -288,6 +298,10 @@ pub fn Fraction.closest_to_float(x: F64, max_denominator: T) -> Fraction<T> fail
 
 // Returns the nearest float, with a tie going to the even one.
 pub fn Fraction.to_float(self) -> F64 { floats.nearest_float(@ratio()) }
+
+// Reads a fraction ("-3/4"), a mixed number ("1 1/2") or a decimal ("0.75", "2.5e-3" or "0.1(6)")
+// exactly. The text can be of any length, so long as its lowest terms fit.
+pub fn Fraction.parse(text: Str) -> Fraction<T> fails Problem { narrow<T>(reading.read(text)) }
 
 // Returns the exact decimal, with the digits that repeat in parentheses, so 1/6 is "0.1(6)". There
 // can be nearly as many of those as the denominator, so it fails if there would be more than

@@ -1,0 +1,100 @@
+// Reads fractions, mixed numbers and decimals. A small fraction can have a long text, as 1/97 does
+// when it's a decimal, so the digits are read as big numbers and only the lowest terms have to fit.
+
+import big { Nat }
+import ../fractions { Problem }
+import ./ratio { Ratio, Wide }
+
+// The size of a number as it was written.
+type Written { top: Nat, bottom: Nat }
+
+pub fn read(text: Str) -> Ratio fails Problem {
+  (is_negative, unsigned) = split_sign(text.trim())
+  (before, after) = unsigned.cut('/')
+  written = if after is some(bottom) { read_slashed(before, bottom) } else { read_decimal(before) }
+  if written.bottom.is_zero() { fail :division_by_zero }
+
+  size = reduce(written) else fail :overflow
+  if is_negative { size.negated() } else { size }
+}
+
+fn split_sign(text: Str) -> (Bool, Str) {
+  if text.strip_prefix("-") is some(rest) { (true, rest) } else { (false, text.trim_prefix("+")) }
+}
+
+fn read_digits(text: Str) -> Nat fails Problem {
+  Nat.parse_decimal(text, max_digits: text.size) else fail :malformed
+}
+
+// Reads the two sides of "3/4" or "1 3/4".
+fn read_slashed(before: Str, after: Str) -> Written fails Problem {
+  bottom = read_digits(after.trim())
+  (first, second) = before.trim_end().cut(' ')
+  part_text = second else return Written { top: read_digits(first), bottom }
+
+  // The part has to be less than 1, or "1 500/3" could be a number with a space in its thousands.
+  part = read_digits(part_text.trim())
+  if part.compare(bottom) >= 0 and not bottom.is_zero() { fail :malformed }
+  Written { top: read_digits(first).mul(bottom).add(part), bottom }
+}
+
+// Reads "12", "1.25", ".5", "0.1(6)" or "2.5e-3".
+fn read_decimal(text: Str) -> Written fails Problem {
+  (mantissa, exponent) = if text.has('E') { text.cut('E') } else { text.cut('e') }
+  (whole, after_point) = mantissa.cut('.')
+  (places, in_parentheses) = (after_point else "").cut('(')
+  if whole.is_empty() and places.is_empty() and in_parentheses is none { fail :malformed }
+
+  var written = Written { top: read_digits("0{whole}{places}"), bottom: power_of_ten(places.size) }
+  if in_parentheses is some(rest) {
+    // A cycle stands for itself over as many nines, so 0.(27) is 27/99.
+    cycle = rest.strip_suffix(")") else fail :malformed
+    nines = read_digits("9".repeat(cycle.size))
+    written.top = written.top.mul(nines).add(read_digits(cycle))
+    written.bottom = written.bottom.mul(nines)
+  }
+
+  if exponent is some(power) { shift_point(edit written, power, mantissa.size) }
+  written
+}
+
+fn shift_point(edit written: Written, exponent: Str, digit_count: Size) fails Problem {
+  (is_negative, digits) = split_sign(exponent)
+  distance = read_digits(digits)
+  if written.top.is_zero() { return }
+
+  // Once the point is 20 places past all the digits, one term is over 2^64. Stopping here keeps a
+  // short text such as "1e999999999" from using up the memory.
+  places = Size.of(distance.to_u64() else fail :overflow) else fail :overflow
+  if places > digit_count + 20 { fail :overflow }
+
+  edit term = if is_negative { written.bottom } else { written.top }
+  term = term.mul(power_of_ten(places))
+}
+
+fn power_of_ten(exponent: Size) -> Nat { Nat.from_u64(10).pow(exponent) }
+
+// Euclid's algorithm, which rebuilds the fraction in lowest terms from its quotients. The terms
+// only grow, so it can stop when one doesn't fit, which is within a hundred divisions for any text.
+fn reduce(written: Written) -> Ratio? {
+  proved require written.bottom.value() > 0
+
+  var dividend = written.top, divisor = written.bottom
+  var latest: (Wide, Wide) = (1, 0), earlier: (Wide, Wide) = (0, 1)
+  while dividend.div_rem(divisor) is some(division) {
+    invariant latest.1 * dividend.value() + earlier.1 * divisor.value() == written.bottom.value()
+    decreases divisor.value()
+
+    quotient = try division.quotient.to_u64()
+    top = try next_term(latest.0, quotient, earlier.0)
+    bottom = try next_term(latest.1, quotient, earlier.1)
+    earlier = replace(edit latest, (top, bottom))
+    dividend = replace(edit divisor, division.remainder)
+  }
+
+  ratio.reduce(latest.0, latest.1)
+}
+
+fn next_term(latest: Wide, quotient: u64, earlier: Wide) -> Wide? {
+  Wide.of(try (try latest.checked_mul(quotient)).checked_add(earlier))
+}
