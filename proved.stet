@@ -1,12 +1,85 @@
-// Rules that are about several fractions at once. The package's users can't import this file.
+// The claims in fractions.stet rest on a few definitions, and would share any mistake in them. So
+// these say what a user relies on without them. The package's users can't import this file.
 
-import ./core/exact
-import ./fractions { Fraction, Whole }
+import ./core/exact { Exact, lowest_terms }
+import ./core/factors
+import ./fractions { Fraction, Whole, fits }
 
 pub proof fn equal_fractions_have_the_same_terms<T: Whole>(a: Fraction<T>, b: Fraction<T>) {
-  require a.exact().has_value(b.exact().numerator, b.exact().denominator)
+  require a.numerator.wide() * b.denominator.wide() == b.numerator.wide() * a.denominator.wide()
 
-  claim a.exact() == b.exact() and a.exact().denominator > 0
+  claim a.numerator.wide() == b.numerator.wide() and a.denominator.wide() == b.denominator.wide()
+  claim a.denominator.wide() > 0
 
   exact.one_form_for_each_value(a.exact(), b.exact())
+}
+
+pub proof fn nothing_more_cancels<T: Whole>(a: Fraction<T>, factor: Int, top: Int, bottom: Int) {
+  require factor > 0, a.numerator.wide() == factor * top, a.denominator.wide() == factor * bottom
+
+  claim factor == 1
+
+  factors.equal_terms_are_multiples(a.numerator.wide(), a.denominator.wide(), top, bottom)
+}
+
+// A call overflows when the lowest terms of its answer n/d don't fit. It never does if any terms
+// for that value would have.
+pub proof fn no_needless_overflow<T: Whole>(n: Int, d: Int, top: T, bottom: T) {
+  require d != 0, bottom.wide() > 0, top.wide() * d == n * bottom.wide()
+
+  claim fits<T>(lowest_terms(n, d))
+
+  exact.lowest_terms_are_right(n, d)
+  answer = lowest_terms(n, d)
+  prove answer.numerator * bottom.wide() * d == top.wide() * answer.denominator * d
+  factors.equal_terms_are_multiples(answer.numerator, answer.denominator, top.wide(), bottom.wide())
+  times = bottom.wide() / answer.denominator
+  prove times >= 1
+  mul_monotonic(1, times, answer.denominator)
+  mul_monotonic(1, times, factors.magnitude(answer.numerator))
+}
+
+// Dividing multiplies by the reciprocal, which is the same as multiplying crosswise.
+pub proof fn division_multiplies_crosswise<T: Whole>(a: Fraction<T>, b: Fraction<T>) {
+  spec x = a.exact()
+  spec y = b.exact()
+
+  require y.numerator != 0
+
+  claim x.times(y.reciprocal())
+    == lowest_terms(x.numerator * y.denominator, x.denominator * y.numerator)
+
+  sign = if y.numerator < 0 { -1 } else { 1 }
+  flipped = Exact { numerator: y.denominator * sign, denominator: y.numerator * sign }
+  factors.factors_are_coprime(
+    y.numerator, y.denominator, flipped.denominator, sign, flipped.numerator, sign,
+  )
+  exact.found_lowest_terms(flipped, y.denominator, y.numerator)
+  exact.lowest_terms_are_right(x.numerator * flipped.numerator, x.denominator * flipped.denominator)
+  exact.found_lowest_terms(
+    x.times(flipped),
+    x.numerator * y.denominator,
+    x.denominator * y.numerator,
+  )
+}
+
+// Each integer type is taken at its own value, and over its whole range.
+pub proof fn integers_keep_their_values(
+  a: i8,
+  b: i16,
+  c: i32,
+  d: Int,
+  e: u8,
+  f: u16,
+  g: u32,
+  h: u64,
+) {
+  claim a.wide() == a and i8.lowest == -0x80 and i8.highest == 0x7f
+  claim b.wide() == b and i16.lowest == -0x8000 and i16.highest == 0x7fff
+  claim c.wide() == c and i32.lowest == -0x8000_0000 and i32.highest == 0x7fff_ffff
+  claim d.wide() == d and Int.lowest == -(1 << 63) and Int.highest == (1 << 63) - 1
+  claim e.wide() == e and u8.lowest == 0 and u8.highest == 0xff
+  claim f.wide() == f and u16.lowest == 0 and u16.highest == 0xffff
+  claim g.wide() == g and u32.lowest == 0 and u32.highest == 0xffff_ffff
+  claim h.wide() == h and u64.lowest == 0 and u64.highest == 0xffff_ffff_ffff_ffff
 }
