@@ -12,3 +12,12 @@
 5. No fraction between two others is simpler than the one that's found.
 6. Nothing is rounded unless I ask for it, and then it's by the rule that I name.
 7. A fraction that's printed, even as a repeating decimal, reads back as the same fraction.
+
+## Other rules
+- A fraction can use its type's whole range, so -128/127 is a `Fraction<i8>`. Negating it overflows.
+- A negative answer over an unsigned type is an `:overflow`.
+- Of two approximations that are equally close, the one with the smaller denominator wins, and then the one nearer to 0.
+- If the closest fraction to a float has a numerator that doesn't fit, the call fails. It doesn't settle for the next best.
+- A repeating decimal is printed with its shortest cycle, starting as early as it can, and never with a cycle of 9s or 0s. Those are still read.
+- A decimal that rounds to zero has no minus sign.
+- Text may have whitespace around it and around its slash, and a sign only at its start or in an exponent. In a mixed number the part has to be less than 1, and the sign covers both: "-1 1/2" is -3/2.

@@ -1,2 +1,62 @@
 # fractions
-Exact fractions in lowest terms, over an integer type that you choose.
+Exact fractions for Stet, in lowest terms, over an integer type that you choose: i8, i16, i32, Int, u8, u16, u32 or u64. A third times three is one, and an answer that doesn't fit is a failure and never a wrong number.
+
+Add this folder to your project with `stet add DIR local/fractions`, and import it:
+
+```stet
+import local/fractions { Fraction }
+
+fn main() {
+  third = Fraction(1, 3)  // A Fraction<Int>.
+  Console.print("{third.mul(Fraction.whole(3))}")  // 1
+
+  cups = Fraction<Int>.parse("1 3/4").mul(third)
+  Console.print("{cups} is {cups.to_decimal(max_places: 50)}")  // 7/12 is 0.58(3)
+  Console.print("{cups.round_to(8, :half_up)}")  // 5/8
+
+  Console.print("{Fraction.closest_to_float(3.14159265, 1000)}")  // 355/113
+  Console.print("{third.simplest_between(Fraction(1, 2))}")  // 2/5
+
+  small = Fraction<i8>(1, 100)
+  _ = small.mul(small) catch problem {
+    Console.print("{problem}")  // the answer doesn't fit the integer type
+  }
+}
+```
+
+demo/main.stet is a longer program, which scales a recipe, chooses gears and resizes a picture.
+
+| To | Call |
+|-|-|
+| Make one | `Fraction(3, 4)`, `Fraction.whole(2)`, or `x.convert<u8>()` from another integer type |
+| Read text exactly | `Fraction<T>.parse(text)`, which takes `-3/4`, `1 1/2`, `0.75`, `2.5e-3` and `0.1(6)` |
+| Start from a float | `Fraction.closest_to_float(x, max_denominator)`, or `Fraction<T>.from_float(x)` for its exact binary value |
+| Look at one | `numerator`, `denominator`, `sign()`, `is_whole()` |
+| Compare | `==`, `is_less_than(other)`, and `compare(other)`, which gives -1, 0 or 1 |
+| Calculate | `add`, `sub`, `mul`, `div`, `neg`, `abs`, `reciprocal` |
+| Round | `round(rule)` to a whole number, `round_to(denominator, rule)`, and `scale(amount, rule)` for a fraction of a whole number |
+| Approximate | `closest(max_denominator)` |
+| Find the simplest between two | `a.simplest_between(b)`, or `a.simplest_between(b, :included)` to count the ends |
+| Print | `"{x}"`, `to_mixed()`, `to_decimal(max_places)` with its cycle in parentheses, `to_fixed(places, rule)` |
+| Get the nearest float | `to_float()` |
+
+A rule is `:floor`, `:ceiling`, `:down` (toward 0), `:up` (away from 0), `:half_up`, `:half_down` or `:half_even`. A call that has no answer fails with a `fractions.Problem`, such as `:overflow` or `:division_by_zero`. A fraction can be the key of a Map, and JSON holds it as text, such as `"3/4"`.
+
+A decimal's cycle can be nearly as long as the denominator is large, which is why `to_decimal` asks for a limit. `parse` needs none, and reads a million digits in about a tenth of a second.
+
+## What's proved
+These hold for all eight integer types, and for every input.
+- Every fraction is in lowest terms, so equal fractions have the same numerator and the same positive denominator.
+- Comparison gives the right answer, and never overflows.
+- Making a fraction from integers, converting it to another integer type and arithmetic all give the exact answer. They fail only for a division by zero, or when no terms for the answer would fit the type.
+- `round`, `round_to` and `scale` follow the rule that you name, and overflow only if the rounded answer doesn't fit.
+- `closest` keeps to the denominator limit, and no fraction within the limit is closer. It never overflows.
+- `simplest_between` gives a fraction that's between the two, and no other there has a smaller denominator or a numerator nearer to 0. It fails only if no fraction of the type is between them.
+- Every call ends, and none panics.
+
+## What's only tested
+- Reading and printing text, including the digits of repeating and rounded decimals, and that what's printed exactly reads back the same.
+- Finding a float's exact value, and the float nearest to a fraction. `closest_to_float` uses the proved search, but the value that it's given is only tested, as is its shortcut for very large and very small floats.
+- Which of two equally close fractions `closest` chooses.
+
+The tests compare with big integers, with long division by hand, and with trying every fraction.

@@ -42,6 +42,9 @@ Problem is Shown {
 
 // A fraction in lowest terms, with its sign in the numerator. Zero is 0/1. Each value has just one
 // form, so `==` compares values, and a fraction can be the key of a Map.
+//
+// Arithmetic is exact. It fails with :overflow only if the answer itself doesn't fit in T, however
+// large the steps on the way to it are.
 pub type Fraction<T: Whole> { pub readonly numerator: T, pub readonly denominator: T }
   claim @denominator.wide() > 0 and are_coprime(@numerator.wide(), @denominator.wide())
 
@@ -113,9 +116,6 @@ pub fn Fraction.is_less_than(self, other: Fraction<T>) -> Bool {
 
   @compare(other) < 0
 }
-
-// The arithmetic below fails with :overflow only if the answer itself doesn't fit, however large
-// the steps on the way to it are.
 
 pub fn Fraction.add(self, other: Fraction<T>) -> Fraction<T> fails Problem {
   spec answer = @exact().plus(other.exact())
