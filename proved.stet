@@ -3,7 +3,7 @@
 
 import ./core/exact { Exact, lowest_terms }
 import ./core/factors
-import ./fractions { Fraction, Whole, fits }
+import ./fractions { Fraction, Problem, Whole, fits }
 
 pub proof fn equal_fractions_have_the_same_terms<T: Whole>(a: Fraction<T>, b: Fraction<T>) {
   require a.numerator.wide() * b.denominator.wide() == b.numerator.wide() * a.denominator.wide()
@@ -82,4 +82,32 @@ pub proof fn integers_keep_their_values(
   claim f.wide() == f and u16.lowest == 0 and u16.highest == 0xffff
   claim g.wide() == g and u32.lowest == 0 and u32.highest == 0xffff_ffff
   claim h.wide() == h and u64.lowest == 0 and u64.highest == 0xffff_ffff_ffff_ffff
+}
+
+// This is never run. It makes every call with every integer type, so that each is proved for the
+// real types, and not only for a stand-in that meets the trait.
+pub fn use_every_type(a: i8, b: i16, c: i32, d: Int, e: u8, f: u16, g: u32, h: u64) fails Problem {
+  use_everything(a)
+  use_everything(b)
+  use_everything(c)
+  use_everything(d)
+  use_everything(e)
+  use_everything(f)
+  use_everything(g)
+  use_everything(h)
+}
+
+fn use_everything<T: Whole>(number: T) fails Problem {
+  claim terminates
+
+  x = Fraction(number, number)
+  y = Fraction.whole(number)
+  _ = (x.compare(y), x.is_less_than(y))
+  _ = (x.add(y), x.sub(y), x.mul(y), x.div(y), x.neg(), x.abs(), x.reciprocal())
+  _ = (x.round(:up), x.round_to(number, :up), x.scale(number, :up))
+  _ = (x.closest(number), x.simplest_between(y))
+  _ = (x.convert<i8>(), x.convert<i16>(), x.convert<i32>(), x.convert<Int>())
+  _ = (x.convert<u8>(), x.convert<u16>(), x.convert<u32>(), x.convert<u64>())
+  _ = (Fraction<T>.from_float(x.to_float()), Fraction.closest_to_float(0.5, number))
+  _ = (Fraction<T>.parse("{x}"), x.to_decimal(1), x.to_fixed(1, :up), x.to_mixed())
 }

@@ -79,6 +79,8 @@ fn power_of_ten(exponent: Size) -> Nat { Nat.from_u64(10).pow(exponent) }
 fn reduce(written: Written) -> Ratio? {
   proved require written.bottom.value() > 0
 
+  claim terminates
+
   var dividend = written.top, divisor = written.bottom
   var latest: (Wide, Wide) = (1, 0), earlier: (Wide, Wide) = (0, 1)
   while dividend.div_rem(divisor) is some(division) {

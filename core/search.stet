@@ -33,6 +33,7 @@ pub fn closest(n: Wide, d: Divisor, limit: Wide) -> Ratio {
 
   claim result.exact().is_closest(x, limit)
   claim min(n, 0) <= result.numerator <= max(n, 0)
+  claim terminates
 
   whole = n.floor_div(d)
   proof factors.coprime_by_sum(whole, 1, 0, 1)
@@ -44,6 +45,7 @@ pub fn closest(n: Wide, d: Divisor, limit: Wide) -> Ratio {
   // How far each of the two is from n/d, times d and its own denominator.
   var left_gap = n - whole * d, right_gap = d - left_gap
   while left_gap > 0 and left.bottom + right.bottom <= limit {
+    // The two are neighbors in the tree, with n/d between them, and both are within the limit.
     invariant surround(left.exact(), right.exact(), x, limit)
     invariant left_gap == gap(left.exact(), x) and right_gap == gap(x, right.exact())
     decreases 2 * limit - left.bottom - right.bottom
@@ -115,11 +117,14 @@ fn simplest_positive(low: Ratio, high: Ratio, margin: Margin) -> Ratio? {
     if is_inside(other, low.exact(), high.exact(), margin) { beats(result, other) }
   }
 
+  claim terminates
+
   // The search starts from 0 and infinity, and keeps the gap from each side to each end.
   var left = Terms { top: 0, bottom: 1 }, right = Terms { top: 1, bottom: 0 }
   var left_to_low: i128 = low.numerator, low_to_right: i128 = low.denominator
   var left_to_high: i128 = high.numerator, high_to_right: i128 = high.denominator
   loop {
+    // The two are neighbors in the tree, with the whole range between them.
     invariant enclose(left.exact(), right.exact(), low.exact(), high.exact(), margin)
     invariant left_to_low == gap(left.exact(), low.exact())
       and low_to_right == gap(low.exact(), right.exact())
