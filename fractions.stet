@@ -271,12 +271,6 @@ pub fn Fraction.simplest_between(self, other: Fraction<T>, ends: Ends = :exclude
   margin = if ends == :included { 1 } else { 0 }
   prove every x: Exact {
     x.is_between(a, b, has_ends) == search.is_inside(x, low.exact(), high.exact(), margin)
-  } by {
-    search.between_is_inside(x, low.exact(), high.exact(), margin)
-  }
-
-  prove if has_ends {
-    search.is_inside(low.exact(), low.exact(), high.exact(), margin)
   }
 
   narrow<T>(search.simplest(low.ratio(), high.ratio(), margin) else fail :overflow)

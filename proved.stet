@@ -31,12 +31,7 @@ pub proof fn no_needless_overflow<T: Whole>(n: Int, d: Int, top: T, bottom: T) {
 
   exact.lowest_terms_are_right(n, d)
   answer = lowest_terms(n, d)
-  prove answer.numerator * bottom.wide() * d == top.wide() * answer.denominator * d
   factors.equal_terms_are_multiples(answer.numerator, answer.denominator, top.wide(), bottom.wide())
-  times = bottom.wide() / answer.denominator
-  prove times >= 1
-  mul_monotonic(1, times, answer.denominator)
-  mul_monotonic(1, times, factors.magnitude(answer.numerator))
 }
 
 // Dividing multiplies by the reciprocal, which is the same as multiplying crosswise.

@@ -76,13 +76,11 @@ pub proof fn lowest_terms_are_right(numerator: Int, denominator: Int) {
   claim lowest_terms(numerator, denominator).is_in_lowest_terms()
   claim lowest_terms(numerator, denominator).has_value(numerator, denominator)
 
-  unfold lowest_terms(numerator, denominator)
   factors.canceling_leaves_coprime(numerator, denominator)
   common = gcd(numerator, denominator)
   sign = if denominator < 0 { -1 } else { 1 }
   (top, bottom) = (numerator / common, denominator / common)
   factors.factors_are_coprime(top, bottom, top * sign, sign, bottom * sign, sign)
-  prove top * denominator == numerator * bottom
 }
 
 pub proof fn one_form_for_each_value(a: Exact, b: Exact) {
@@ -91,8 +89,6 @@ pub proof fn one_form_for_each_value(a: Exact, b: Exact) {
 
   factors.equal_terms_are_multiples(a.numerator, a.denominator, b.numerator, b.denominator)
   factors.equal_terms_are_multiples(b.numerator, b.denominator, a.numerator, a.denominator)
-  prove a.denominator <= b.denominator
-  prove b.denominator <= a.denominator
 }
 
 // This is how code shows that it has found the lowest terms, by whatever route.
@@ -102,7 +98,5 @@ pub proof fn found_lowest_terms(found: Exact, numerator: Int, denominator: Int) 
 
   lowest_terms_are_right(numerator, denominator)
   lowest = lowest_terms(numerator, denominator)
-  prove found.numerator * lowest.denominator * denominator
-    == lowest.numerator * found.denominator * denominator
   one_form_for_each_value(found, lowest)
 }

@@ -33,13 +33,7 @@ proof fn bezout_gives_gcd(a: Int, b: Int) {
   decreases magnitude(b)
   claim a * bezout(a, b).0 + b * bezout(a, b).1 == gcd(a, b)
 
-  unfold gcd(a, b)
-  unfold bezout(a, b)
-  if b != 0 {
-    bezout_gives_gcd(b, a % b)
-    (x, y) = bezout(b, a % b)
-    prove a * y + b * (x - a / b * y) == b * x + a % b * y
-  }
+  if b != 0 { bezout_gives_gcd(b, a % b) }
 }
 
 pub proof fn divides_exactly(n: Int, divisor: Int, quotient: Int) {
@@ -66,8 +60,6 @@ pub proof fn gcd_ignores_signs(a: Int, b: Int) {
   decreases magnitude(b)
   claim gcd(a, b) == gcd(magnitude(a), magnitude(b))
 
-  unfold gcd(a, b)
-  unfold gcd(magnitude(a), magnitude(b))
   if b != 0 {
     gcd_ignores_signs(b, a % b)
     prove magnitude(a % b) == magnitude(a) % magnitude(b)
@@ -110,7 +102,6 @@ pub proof fn canceling_leaves_coprime(a: Int, b: Int) {
   bezout_gives_gcd(a, b)
   common = gcd(a, b)
   (x, y) = bezout(a, b)
-  prove (a / common * x + b / common * y) * common == common
   coprime_by_sum(a / common, b / common, x, y)
 }
 
@@ -121,10 +112,7 @@ pub proof fn equal_terms_are_multiples(p: Int, q: Int, n: Int, d: Int) {
 
   bezout_gives_gcd(p, q)
   (x, y) = bezout(p, q)
-  prove d == d * (p * x + q * y)
-  prove p * d * x == n * q * x
   divides_exactly(d, q, n * x + d * y)
-  prove (d / q * p - n) * q == 0
 }
 
 pub proof fn product_is_coprime(a: Int, b: Int, other: Int) {
@@ -133,10 +121,8 @@ pub proof fn product_is_coprime(a: Int, b: Int, other: Int) {
   claim are_coprime(a * b, other) and are_coprime(other, a * b)
 
   bezout_gives_gcd(a, other)
-  bezout_gives_gcd(b, other)
   (x, y) = bezout(a, other)
   (u, v) = bezout(b, other)
-  prove (a * x + other * y) * (b * u + other * v) == 1
   coprime_by_sum(a * b, other, x * u, a * x * v + y * (b * u + other * v))
   coprime_by_sum(other, a * b, a * x * v + y * (b * u + other * v), x * u)
 }

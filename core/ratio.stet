@@ -33,7 +33,6 @@ pub fn reduce(numerator: Wide, denominator: Wide) -> Ratio {
   claim result.exact() == lowest_terms(numerator, denominator)
 
   proof exact.lowest_terms_are_right(numerator, denominator)
-  proof unfold lowest_terms(numerator, denominator)
   common = gcd(numerator, denominator)
   top = numerator / common
   bottom = denominator / common
@@ -47,10 +46,10 @@ pub fn gcd(a: Wide, b: Wide) -> Wide {
   proof factors.gcd_ignores_signs(a, b)
   var larger = u64(a.abs()), smaller = u64(b.abs())
   while smaller > 0 {
+    // Taking a remainder doesn't change what divides both.
     invariant factors.gcd(larger, smaller) == factors.gcd(a, b)
     decreases smaller
 
-    proof unfold factors.gcd(larger, smaller)
     remainder = larger % smaller
     larger = smaller
     smaller = remainder

@@ -42,7 +42,7 @@ spec fn obeys(result: Int, n: Int, d: Int, rule: Round) -> Bool {
 // A check on `rounded`, which every claim about rounding relies on.
 pub proof fn only_one_obeys(result: Int, n: Int, d: Int, rule: Round) {
   require d > 0
-  claim obeys(result, n, d, rule) == (result == rounded(n, d, rule)) by { cases rule }
+  claim obeys(result, n, d, rule) == (result == rounded(n, d, rule))
 }
 
 pub fn round(x: Ratio, rule: Round) -> i128 {
@@ -61,14 +61,12 @@ pub fn scale(x: Ratio, amount: Wide, rule: Round) -> i128? {
   product = u128.mul_wide(u64(x.numerator.abs()), u64(amount.abs()))
   (quotient, remainder) = product.divmod(U128 { low: u64(x.denominator) }) else never
   proof {
-    prove product.value() == magnitude(x.numerator * amount)
     division_is_unique(product.value(), x.denominator, quotient.value(), remainder.value())
   }
 
   if quotient.high >= 1 << 63 { return none }
   toward_zero = i128(quotient.high) * (ratio.widest + 1) + quotient.low
   is_negative = (x.numerator < 0 and amount > 0) or (x.numerator > 0 and amount < 0)
-  prove is_negative == (x.numerator * amount < 0)
   is_away = goes_away(rule, is_negative, toward_zero % 2 == 1, remainder.low, x.denominator)
   size = try toward_zero.checked_add(i128(is_away))
   if is_negative { -size } else { size }

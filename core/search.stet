@@ -36,7 +36,6 @@ pub fn closest(n: Wide, d: Divisor, limit: Wide) -> Ratio {
   claim terminates
 
   whole = n.floor_div(d)
-  proof factors.coprime_by_sum(whole, 1, 0, 1)
   if whole * d == n { return Ratio(whole, 1) }
 
   proof whole_numbers_surround(whole, x, limit)
@@ -93,16 +92,11 @@ pub fn simplest(low: Ratio, high: Ratio, margin: Margin) -> Ratio? {
     if is_inside(other, low.exact(), high.exact(), margin) { beats(result, other) }
   }
 
-  proof factors.coprime_by_sum(0, 1, 0, 1)
   if low.numerator >= margin { return simplest_positive(low, high, margin) }
   if high.numerator > -margin { return Ratio(0, 1) }
   mirrored = simplest_positive(high.negated(), low.negated(), margin)
   prove every other: Exact {
     if is_inside(other, low.exact(), high.exact(), margin) { beats(mirrored, other.negated()) }
-  } by {
-    prove if is_inside(other, low.exact(), high.exact(), margin) {
-      is_inside(other.negated(), high.exact().negated(), low.exact().negated(), margin)
-    }
   }
 
   (try mirrored).negated()
@@ -130,7 +124,6 @@ fn simplest_positive(low: Ratio, high: Ratio, margin: Margin) -> Ratio? {
       and low_to_right == gap(low.exact(), right.exact())
     invariant left_to_high == gap(left.exact(), high.exact())
       and high_to_right == gap(high.exact(), right.exact())
-    invariant max(max(left_to_low, low_to_right), max(left_to_high, high_to_right)) <= ratio.widest
     decreases left_to_low + high_to_right
 
     if low_to_right <= left_to_low - margin {

@@ -17,11 +17,12 @@ proof fn product_is_reduced(a: Int, b: Int, c: Int, d: Int) {
   (p, q, r, s) = (a / first, b / second, c / second, d / first)
   factors.factors_are_coprime(a, b, p, first, q, second)
   factors.factors_are_coprime(c, d, r, second, s, first)
+
+  // Neither factor on top shares anything with either factor below.
   factors.product_is_coprime(p, r, q)
   factors.product_is_coprime(p, r, s)
   factors.product_is_coprime(q, s, p * r)
-  prove q > 0 and s > 0
-  prove p * r * (q * second * (s * first)) == p * first * (r * second) * (q * s)
+
   exact.found_lowest_terms(Exact { numerator: p * r, denominator: q * s }, a * c, b * d)
 }
 
@@ -39,7 +40,6 @@ proof fn sum_is_reduced(a: Int, b: Int, c: Int, d: Int) {
 
   factors.canceling_leaves_coprime(b, d)
   (mine, theirs) = (b / shared, d / shared)
-  factors.factors_are_coprime(mine, theirs, mine, 1, theirs, 1)
   total_is_coprime(a, c, mine, theirs, shared)
   total_is_coprime(c, a, theirs, mine, shared)
 
@@ -50,13 +50,9 @@ proof fn sum_is_reduced(a: Int, b: Int, c: Int, d: Int) {
   factors.factors_are_coprime(total, mine, top, common, mine, 1)
   factors.factors_are_coprime(total, theirs, top, common, theirs, 1)
   factors.factors_are_coprime(top, rest, top, 1, rest, 1)
-  factors.product_is_coprime(theirs, rest, top)
   factors.product_is_coprime(mine, theirs * rest, top)
 
   prove mine > 0 and theirs > 0 and rest > 0
-  prove a * d + c * b == total * shared
-  prove top * (mine * shared * (theirs * (rest * common)))
-    == top * common * shared * (mine * (theirs * rest))
   found = Exact { numerator: top, denominator: mine * (theirs * rest) }
   exact.found_lowest_terms(found, a * d + c * b, b * d)
 }
@@ -88,13 +84,9 @@ proof fn steps_of_sum_fit(a: Int, b: Int, c: Int, d: Int) {
   factors.gcd_divides(b, d)
   (mine, theirs) = (b / shared, d / shared)
   prove mine > 0 and theirs > 0
-  prove mine * theirs <= widest
   common = factors.gcd(shared, (left + right) % shared)
   product_grows(factors.magnitude((left + right) / common), common, widest, shared)
   prove -widest * shared <= left + right <= widest * shared
-  prove -widest * theirs <= left <= widest * theirs
-  prove -widest * mine <= right <= widest * mine
   prove if theirs > 1 << 63 { mine == 1 and shared == 1 }
   prove if mine > 1 << 63 { theirs == 1 and shared == 1 }
-  prove if shared > 1 << 63 { mine == 1 and theirs == 1 }
 }

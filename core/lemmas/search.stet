@@ -25,11 +25,6 @@ proof fn made_of_neighbors(left: Exact, right: Exact, x: Exact) {
 
   claim x.numerator == gap(left, x) * right.numerator + gap(x, right) * left.numerator
   claim x.denominator == gap(left, x) * right.denominator + gap(x, right) * left.denominator
-
-  prove x.numerator * gap(left, right)
-    == gap(left, x) * right.numerator + gap(x, right) * left.numerator
-  prove x.denominator * gap(left, right)
-    == gap(left, x) * right.denominator + gap(x, right) * left.denominator
 }
 
 proof fn neighbors_are_reduced(left: Exact, right: Exact) {
@@ -77,11 +72,7 @@ proof fn left_moves_in(left: Exact, right: Exact, x: Exact, limit: Int, steps: I
 
   prove steps >= 1
   prove steps * gap(x, right) <= gap(left, x)
-  prove steps * right.denominator <= limit - left.denominator
-  prove gap(next, x) == gap(left, x) - steps * gap(x, right)
-  prove gap(next, right) == 1
   made_of_neighbors(next, right, x)
-  parts_are_within(x.numerator, gap(x, right), next.numerator, gap(next, x), right.numerator)
 }
 
 proof fn right_moves_in(left: Exact, right: Exact, x: Exact, limit: Int, steps: Int) {
@@ -96,21 +87,8 @@ proof fn right_moves_in(left: Exact, right: Exact, x: Exact, limit: Int, steps: 
   claim surround(left, next, x, limit) and next.denominator > right.denominator
   claim gap(x, next) == gap(x, right) - steps * gap(left, x) and gap(x, next) <= gap(x, right)
 
-  prove steps >= 1
   prove steps * gap(left, x) <= gap(x, right) - 1
-  prove steps * left.denominator <= limit - right.denominator
-  prove gap(x, next) == gap(x, right) - steps * gap(left, x)
-  prove gap(left, next) == 1
   made_of_neighbors(left, next, x)
-  parts_are_within(x.numerator, gap(x, next), left.numerator, gap(left, x), next.numerator)
-  parts_are_within(x.numerator, gap(left, x), next.numerator, gap(x, next), left.numerator)
-}
-
-proof fn parts_are_within(total: Int, weight: Int, part: Int, other_weight: Int, other: Int) {
-  require total == weight * part + other_weight * other, weight >= 1, other_weight >= 0
-  require (part >= 0 and other >= 0) or (part <= 0 and other <= 0)
-
-  claim is_within(part, total)
 }
 
 // Anything between the two neighbors is over the limit, and anything else is further away than one
@@ -139,42 +117,9 @@ proof fn nothing_is_closer(
     prove gap(other, x) * left.denominator
       == gap(left, x) * other.denominator - gap(left, other) * x.denominator
     prove gap(other, x) * left.denominator >= gap(left, x) * other.denominator
-    if best == right {
-      ratios_chain(
-        gap(x, right),
-        right.denominator,
-        gap(left, x),
-        left.denominator,
-        gap(other, x),
-        other.denominator,
-      )
-    }
   } else {
-    prove gap(x, other) * right.denominator
-      == gap(x, right) * other.denominator - gap(other, right) * x.denominator
     prove gap(x, other) * right.denominator >= gap(x, right) * other.denominator
-    if best == left {
-      ratios_chain(
-        gap(left, x),
-        left.denominator,
-        gap(x, right),
-        right.denominator,
-        gap(x, other),
-        other.denominator,
-      )
-    }
   }
-}
-
-// If a/b <= c/d <= e/f, then a/b <= e/f.
-proof fn ratios_chain(a: Int, b: Int, c: Int, d: Int, e: Int, f: Int) {
-  require b > 0, d > 0, f > 0, a * d <= c * b, c * f <= e * d
-
-  claim a * f <= e * b
-
-  mul_monotonic(a * d, c * b, f)
-  mul_monotonic(c * f, e * d, b)
-  scaling_keeps_order(a * f, e * b, d)
 }
 
 // What `simplest_positive` keeps true. The two sides are just outside the range, and their terms
@@ -191,14 +136,6 @@ spec fn enclose(left: Exact, right: Exact, low: Exact, high: Exact, margin: Int)
     and 0 < left.denominator <= low.denominator
     and 0 < right.numerator <= high.numerator
     and 0 <= right.denominator <= high.denominator
-}
-
-proof fn gaps_cross(left: Exact, right: Exact, a: Exact, b: Exact) {
-  require gap(left, right) == 1
-
-  claim gap(left, b) * gap(a, right) - gap(left, a) * gap(b, right) == gap(a, b)
-
-  prove gap(left, b) * gap(a, right) - gap(left, a) * gap(b, right) == gap(a, b) * gap(left, right)
 }
 
 proof fn left_nears_low(
@@ -220,22 +157,9 @@ proof fn left_nears_low(
   claim gap(next, high) == gap(left, high) - steps * gap(high, right)
     and gap(next, high) <= gap(left, high)
 
-  prove steps >= 1
-  prove gap(next, low) == gap(left, low) - steps * gap(low, right)
   prove gap(next, high) == gap(left, high) - steps * gap(high, right)
-  prove gap(next, low) >= margin
-  prove gap(next, right) == 1
-  gaps_cross(next, right, low, high)
   product_is_positive(gap(next, high), gap(low, right), gap(next, low), gap(high, right), margin)
   made_of_neighbors(next, right, low)
-  parts_are_within(low.numerator, gap(low, right), next.numerator, gap(next, low), right.numerator)
-  parts_are_within(
-    low.denominator,
-    gap(low, right),
-    next.denominator,
-    gap(next, low),
-    right.denominator,
-  )
 }
 
 proof fn right_nears_high(
@@ -257,22 +181,9 @@ proof fn right_nears_high(
   claim gap(low, next) == gap(low, right) - steps * gap(left, low)
     and gap(low, next) <= gap(low, right)
 
-  prove steps >= 1
-  prove gap(high, next) == gap(high, right) - steps * gap(left, high)
   prove gap(low, next) == gap(low, right) - steps * gap(left, low)
-  prove gap(high, next) >= margin
-  prove gap(left, next) == 1
-  gaps_cross(left, next, low, high)
   product_is_positive(gap(low, next), gap(left, high), gap(left, low), gap(high, next), margin)
   made_of_neighbors(left, next, high)
-  parts_are_within(high.numerator, gap(left, high), next.numerator, gap(high, next), left.numerator)
-  parts_are_within(
-    high.denominator,
-    gap(left, high),
-    next.denominator,
-    gap(high, next),
-    left.denominator,
-  )
 }
 
 proof fn product_is_positive(a: Int, b: Int, c: Int, d: Int, margin: Int) {
@@ -301,13 +212,9 @@ proof fn mediant_is_simpler(
   prove gap(left, other) > 0
   prove gap(other, right) * high.denominator
     == gap(high, right) * other.denominator + gap(other, high) * right.denominator
-  prove gap(other, right) > 0 by { cases right.denominator == 0 }
+  prove gap(other, right) > 0
 
   made_of_neighbors(left, right, other)
-  mul_monotonic(1, gap(left, other), right.numerator)
-  mul_monotonic(1, gap(left, other), right.denominator)
-  mul_monotonic(1, gap(other, right), left.numerator)
-  mul_monotonic(1, gap(other, right), left.denominator)
 }
 
 proof fn mediant_is_simplest(left: Exact, right: Exact, low: Exact, high: Exact, margin: Int) {
@@ -338,7 +245,4 @@ pub proof fn between_is_inside(x: Exact, low: Exact, high: Exact, margin: Int) {
   if x.denominator <= 0 { return }
   prove gap(low, high) * x.denominator
     == gap(low, x) * high.denominator + gap(x, high) * low.denominator
-  scaling_keeps_order(0, gap(low, x), high.denominator)
-  scaling_keeps_order(0, gap(x, high), low.denominator)
-  mul_nonnegative(gap(low, high), x.denominator)
 }
