@@ -48,7 +48,7 @@ A decimal's cycle can be nearly as long as the denominator is large, which is wh
 These hold for all eight integer types, and for every input.
 - Every fraction is in lowest terms, so equal fractions have the same numerator and the same positive denominator.
 - Comparison gives the right answer, and never overflows.
-- Making a fraction from integers, converting it to another integer type and arithmetic all give the exact answer. They fail only for a division by zero, or when no terms for the answer would fit the type.
+- Making a fraction from integers, converting it to another integer type and arithmetic all give the exact answer. They fail only for a division by zero, or when the answer's lowest terms don't fit the type.
 - `round`, `round_to` and `scale` follow the rule that you name, and overflow only if the rounded answer doesn't fit.
 - `closest` keeps to the denominator limit, and no fraction within the limit is closer. It never overflows.
 - `simplest_between` gives a fraction that's between the two, and no other there has a smaller denominator or a numerator nearer to 0. It fails only if no fraction of the type is between them.
