@@ -269,10 +269,7 @@ pub fn Fraction.simplest_between(self, other: Fraction<T>, ends: Ends = :exclude
   if order == 0 and ends == :excluded { fail :nothing_between }
   (low, high) = if order <= 0 { (self, other) } else { (other, self) }
   margin = if ends == :included { 1 } else { 0 }
-  prove every x: Exact {
-    x.is_between(a, b, has_ends) == search.is_inside(x, low.exact(), high.exact(), margin)
-  }
-
+  proof search.between_is_inside(low.exact(), high.exact(), margin)
   narrow<T>(search.simplest(low.ratio(), high.ratio(), margin) else fail :overflow)
 }
 

@@ -236,13 +236,11 @@ proof fn mediant_is_simplest(left: Exact, right: Exact, low: Exact, high: Exact,
   neighbors_are_reduced(left, mediant)
 }
 
-pub proof fn between_is_inside(x: Exact, low: Exact, high: Exact, margin: Int) {
+// With the ends in order, being between them is the same as being inside them.
+pub proof fn between_is_inside(low: Exact, high: Exact, margin: Int) {
   require low.denominator > 0, high.denominator > 0, gap(low, high) >= 0, 0 <= margin <= 1
 
-  claim x.is_between(low, high, margin == 1) == is_inside(x, low, high, margin)
-  claim x.is_between(high, low, margin == 1) == is_inside(x, low, high, margin)
-
-  if x.denominator <= 0 { return }
-  prove gap(low, high) * x.denominator
-    == gap(low, x) * high.denominator + gap(x, high) * low.denominator
+  claim every x: Exact {
+    x.is_between(low, high, margin == 1) == is_inside(x, low, high, margin)
+  }
 }
