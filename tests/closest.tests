@@ -1,5 +1,5 @@
 import fractions { Fraction, Whole }
-import ./model
+import ./model { integer, outcome }
 
 test "the well-known approximations of pi" {
   pi = Fraction(3_141_592_653_589_793, 1_000_000_000_000_000)
@@ -37,6 +37,21 @@ test "every i8 fraction gets what trying all the denominators finds" {
       expect (Int(found.numerator), Int(found.denominator)) == by_trying_all(n, d, limit)
     }
   }
+}
+
+fn check_closest<T: Whole>(numbers: [T], low: i128, high: i128) {
+  for fraction in model.fractions_of(numbers) {
+    for limit in numbers.filter(number => integer(number).sign() > 0) {
+      expect outcome(() => fraction.closest(limit))
+        == model.of(fraction).closest(integer(limit)).outcome(low, high)
+    }
+  }
+}
+
+test "it agrees with continued fractions at the ends of the ranges" {
+  check_closest(model.edges_of_i8, -128, 127)
+  check_closest(model.edges_of_int, Int.min_value(), Int.max_value())
+  check_closest(model.edges_of_u64, 0, u64.max_value())
 }
 
 test "the longest runs and the deepest searches finish at once" {

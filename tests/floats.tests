@@ -1,5 +1,6 @@
 import big { Integer }
 import fractions { Fraction, Whole }
+import math { pi }
 import ./model { Model, integer, outcome }
 
 test "a float's exact value" {
@@ -20,6 +21,18 @@ test "the fraction that a float stands for" {
   expect Fraction<u8>.closest_to_float(-0.001, 255) == Fraction<u8>.whole(0)
   expect Fraction.closest_to_float(F64.nan(), 10) fails :not_finite
   expect Fraction.closest_to_float(0.5, 0) fails :not_positive
+}
+
+test "a large limit is used in full" {
+  expect Fraction.closest_to_float(pi, 1_000_000) == Fraction(3_126_535, 995_207)
+  expect Fraction.closest_to_float(pi, 1_000_000_000) == Fraction(2_698_940_791, 859_099_536)
+  expect Fraction.closest_to_float(pi, Int.max_value()) == Fraction<Int>.from_float(pi)
+}
+
+test "a very small float of either sign is closest to 0" {
+  x = each(1e-30, -1e-30, 5e-324, -5e-324, 0.0, -0.0)
+  expect Fraction.closest_to_float(x, 1000) == Fraction.whole(0)
+  expect Fraction<u8>.closest_to_float(x, 255) == Fraction<u8>.whole(0)
 }
 
 test "floats at the edges of what a u64 fraction holds" {
@@ -65,10 +78,41 @@ test "no fraction is closer to a float" (mantissa: i32, shift: u8, limit: u8) {
   }
 }
 
+fn check_closest<T: Whole>(x: F64, limit: T, low: i128, high: i128) {
+  expect outcome(() => Fraction.closest_to_float(x, limit))
+    == exact_value(x).closest(integer(limit)).outcome(low, high)
+}
+
+test "the closest fraction agrees with continued fractions at every exponent" {
+  mantissa = each(1.0, -1.0, 1.5, -1.5, pi / 2.0, -1.9999999999999998)
+  for exponent in -1074..=1023 {
+    x = mantissa.ldexp(exponent)
+    for limit in [1, 1000, 1_000_000_000, Int.max_value()] {
+      check_closest(x, limit, Int.min_value(), Int.max_value())
+    }
+
+    check_closest(x, u64.max_value(), 0, u64.max_value())
+    check_closest(x, i8.max_value(), -128, 127)
+  }
+}
+
+test "the closest fraction agrees with continued fractions at limits of every size" (
+  mantissa: Int,
+  shift: u8,
+) {
+  x = (F64(mantissa) / 7.0).ldexp(-Int(shift % 130))
+  for bits in 0..63 {
+    check_closest(x, Int.max_value() >> bits, Int.min_value(), Int.max_value())
+    check_closest(x, u64.max_value() >> bits, 0, u64.max_value())
+  }
+}
+
+// The bits are compared, since `==` takes -0.0 for 0.0.
 fn check_nearest_floats<T: Whole>(numbers: [T]) {
   for fraction in model.fractions_of(numbers) {
     x = model.of(fraction)
-    expect x.top.divide_to_float(x.bottom) == fraction.to_float()
+    nearest = x.top.divide_to_float(x.bottom) else never
+    expect fraction.to_float().bits() == nearest.bits()
   }
 }
 
@@ -84,6 +128,11 @@ test "a fraction becomes the nearest float" {
     == 1.0000000000000002
   check_nearest_floats(model.edges_of_int)
   check_nearest_floats(model.edges_of_u64)
+}
+
+test "zero becomes the float 0.0, and not -0.0" {
+  expect Fraction(0, each(1, -1)).to_float().bits() == 0
+  expect Fraction<Int>.from_float(-0.0).to_float().bits() == 0
 }
 
 test "any fraction becomes the nearest float" (a: [Int; 4], b: [u64; 4]) {

@@ -33,6 +33,36 @@ pub fn Model.mul(self, other: Model) -> Model {
 pub fn Model.sign(self) -> Int { @top.sign() * @bottom.sign() }
 pub fn Model.compare(self, other: Model) -> Int { @sub(other).sign() }
 
+// The closest fraction within the limit is the last convergent of the continued fraction that's
+// within it, or else the furthest step that fits toward the next. A tie goes to the convergent,
+// which is the simpler of the two.
+pub fn Model.closest(self, limit: Integer) -> Model {
+  if @sign() < 0 { return @abs().closest_positive(limit).neg() }
+  @closest_positive(limit)
+}
+
+fn Model.closest_positive(self, limit: Integer) -> Model {
+  var earlier = Model { top: integer(0), bottom: integer(1) }
+  var latest = earlier.flipped(), rest = copy self
+  while rest.top.div_rem_floor(rest.bottom) is some(division) {
+    next = earlier.toward(latest, division.quotient)
+    if next.bottom.compare(limit) > 0 {
+      steps = limit.sub(earlier.bottom).div_rounded(latest.bottom, :floor) else never
+      partway = earlier.toward(latest, steps)
+      return if @sub(partway).abs().compare(@sub(latest).abs()) < 0 { partway } else { latest }
+    }
+
+    earlier = replace(edit latest, next)
+    rest = Model { top: rest.bottom, bottom: division.remainder }
+  }
+
+  latest
+}
+
+fn Model.toward(self, other: Model, steps: Integer) -> Model {
+  Model { top: @top.add(other.top.mul(steps)), bottom: @bottom.add(other.bottom.mul(steps)) }
+}
+
 // What the package should answer: the lowest terms, or the name of a problem.
 pub fn Model.outcome(self, lowest: i128, highest: i128) -> Text {
   common = @top.magnitude.gcd(@bottom.magnitude).to_integer().mul_int(@bottom.sign())
