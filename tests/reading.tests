@@ -10,6 +10,10 @@ test parsed {
   "+007"                       => "7/1"
   "-0"                         => "0/1"
   "-1 1/2"                     => "-3/2"
+  "1  1/2"                     => "3/2"
+  "\t1 1 / 2\r\n"              => "3/2"
+  "1 0/2"                      => "1/1"
+  "0 99/100"                   => "99/100"
   "0.75"                       => "3/4"
   "-.5"                        => "-1/2"
   "5."                         => "5/1"
@@ -48,6 +52,8 @@ test "anything else is refused" {
     "1.5/2",
     "1 2",
     "1 -1/2",
+    "1 2/2",
+    "1 3/2",
     "1 500/3",
     "1 1 1/2",
     "1,5",
