@@ -23,9 +23,19 @@ pub spec fn Exact.is_closer(self, other: Exact, target: Exact) -> Bool {
   mine * other.denominator < theirs * @denominator
 }
 
+// The denominator is smaller, or else it's the same and the numerator is no further from 0.
+pub spec fn Exact.wins_tie(self, other: Exact) -> Bool {
+  @denominator < other.denominator
+    or (@denominator == other.denominator and magnitude(@numerator) <= magnitude(other.numerator))
+}
+
+pub spec fn Exact.is_as_good_as(self, other: Exact, target: Exact) -> Bool {
+  not other.is_closer(self, target) and (@is_closer(other, target) or @wins_tie(other))
+}
+
 pub spec fn Exact.is_closest(self, target: Exact, limit: Int) -> Bool {
-  @denominator <= limit and every other: Exact {
-    if 0 < other.denominator <= limit { not other.is_closer(self, target) }
+  0 < @denominator <= limit and every other: Exact {
+    if 0 < other.denominator <= limit { @is_as_good_as(other, target) }
   }
 }
 

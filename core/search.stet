@@ -71,13 +71,7 @@ pub fn closest(n: Wide, d: Divisor, limit: Wide) -> Ratio {
   best = if is_left { left } else { right }
   proof {
     neighbors_are_reduced(left.exact(), right.exact())
-    prove every other: Exact {
-      if 0 < other.denominator <= limit { not other.is_closer(best.exact(), x) }
-    } by {
-      if 0 < other.denominator <= limit {
-        nothing_is_closer(left.exact(), right.exact(), x, limit, best.exact(), other)
-      }
-    }
+    nothing_is_better(left.exact(), right.exact(), x, limit, best.exact())
   }
 
   Ratio(best.top, best.bottom)

@@ -92,33 +92,71 @@ proof fn right_moves_in(left: Exact, right: Exact, x: Exact, limit: Int, steps: 
 }
 
 // Anything between the two neighbors is over the limit, and anything else is further away than one
-// of them.
-proof fn nothing_is_closer(
-  left: Exact,
-  right: Exact,
-  x: Exact,
-  limit: Int,
-  best: Exact,
-  other: Exact,
-) {
-  spec to_left = gap(left, x) * right.denominator
-  spec to_right = gap(x, right) * left.denominator
-
+// of them, or else has its value and a multiple of its terms.
+proof fn a_neighbor_is_as_good(left: Exact, right: Exact, x: Exact, limit: Int, other: Exact) {
   require surround(left, right, x, limit), 0 < other.denominator <= limit, x.denominator > 0
   require gap(left, x) == 0 or left.denominator + right.denominator > limit
-  require (best == left and to_left <= to_right) or (best == right and to_right <= to_left)
 
-  claim not other.is_closer(best, x)
+  claim left.is_as_good_as(other, x) or right.is_as_good_as(other, x)
 
-  if gap(left, x) == 0 { return }
   made_of_neighbors(left, right, other)
-  prove gap(left, other) <= 0 or gap(other, right) <= 0
-  if gap(left, other) <= 0 {
-    prove gap(other, x) * left.denominator
-      == gap(left, x) * other.denominator - gap(left, other) * x.denominator
-    prove gap(other, x) * left.denominator >= gap(left, x) * other.denominator
+  prove gap(other, x) * left.denominator
+    == gap(left, x) * other.denominator - gap(left, other) * x.denominator
+  prove gap(x, other) * right.denominator
+    == gap(x, right) * other.denominator - gap(other, right) * x.denominator
+  if gap(left, other) == 0 {
+    prove gap(other, right) >= 1
+    prove left.wins_tie(other)
+    prove not other.is_closer(left, x)
+  } else if gap(left, other) < 0 or gap(left, x) == 0 {
+    prove left.is_closer(other, x)
+  } else if gap(other, right) == 0 {
+    prove right.wins_tie(other)
+    prove not other.is_closer(right, x)
   } else {
-    prove gap(x, other) * right.denominator >= gap(x, right) * other.denominator
+    prove gap(other, right) < 0
+    prove right.is_closer(other, x)
+  }
+}
+
+proof fn as_good_is_transitive(a: Exact, b: Exact, c: Exact, x: Exact) {
+  require a.denominator > 0, b.denominator > 0, c.denominator > 0
+
+  claim if a.is_as_good_as(b, x) and b.is_as_good_as(c, x) { a.is_as_good_as(c, x) }
+
+  order_is_transitive(distance(a, x), distance(b, x), distance(c, x))
+}
+
+// How far a is from x, times x's denominator.
+spec fn distance(a: Exact, x: Exact) -> Exact {
+  Exact { numerator: factors.magnitude(gap(x, a)), denominator: a.denominator }
+}
+
+proof fn order_is_transitive(a: Exact, b: Exact, c: Exact) {
+  require a.denominator > 0, b.denominator > 0, c.denominator > 0
+
+  claim if gap(a, b) >= 0 and gap(b, c) >= 0 {
+    gap(a, c) >= 0 and (gap(a, c) == 0) == (gap(a, b) == 0 and gap(b, c) == 0)
+  }
+
+  prove gap(a, c) * b.denominator == gap(a, b) * c.denominator + gap(b, c) * a.denominator
+}
+
+proof fn nothing_is_better(left: Exact, right: Exact, x: Exact, limit: Int, best: Exact) {
+  require surround(left, right, x, limit), x.denominator > 0
+  require gap(left, x) == 0 or left.denominator + right.denominator > limit
+  require best == left or best == right, best.is_as_good_as(left, x), best.is_as_good_as(right, x)
+
+  claim best.is_closest(x, limit)
+
+  prove every other: Exact {
+    if 0 < other.denominator <= limit { best.is_as_good_as(other, x) }
+  } by {
+    if 0 < other.denominator <= limit {
+      a_neighbor_is_as_good(left, right, x, limit, other)
+      as_good_is_transitive(best, left, other, x)
+      as_good_is_transitive(best, right, other, x)
+    }
   }
 }
 
