@@ -276,6 +276,17 @@ pub fn Fraction.simplest_between(self, other: Fraction<T>, ends: Ends = :exclude
 // Returns the float's exact value, so 0.1 gives 3602879701896397/36028797018963968. For 1/10, use
 // `closest_to_float`.
 pub fn Fraction.from_float(x: F64) -> Fraction<T> fails Problem {
+  spec value = floats.exact_value(x)
+  spec answer = lowest_terms(value.numerator, value.denominator)
+
+  claim if not x.is_finite() {
+    fails :not_finite
+  } else if fits<T>(answer) {
+    succeeds and result.exact() == answer
+  } else {
+    fails :overflow
+  }
+
   if not x.is_finite() { fail :not_finite }
   narrow<T>(floats.exactly(x) else fail :overflow)
 }
@@ -283,6 +294,21 @@ pub fn Fraction.from_float(x: F64) -> Fraction<T> fails Problem {
 // Returns the closest fraction to the float's exact value, as `closest` does. If its numerator
 // doesn't fit, this fails with :overflow, and doesn't settle for a fraction that's further away.
 pub fn Fraction.closest_to_float(x: F64, max_denominator: T) -> Fraction<T> fails Problem {
+  spec value = floats.exact_value(x)
+  spec largest = max_denominator.wide()
+
+  claim if largest <= 0 {
+    fails :not_positive
+  } else if not x.is_finite() {
+    fails :not_finite
+  } else if succeeds {
+    result.exact().is_closest(value, largest)
+  } else {
+    fails :overflow and every best: Exact {
+      if best.is_closest(value, largest) { not fits<T>(best) }
+    }
+  }
+
   limit = positive(max_denominator)
   if not x.is_finite() { fail :not_finite }
   narrow<T>(floats.closest(x, limit) else fail :overflow)

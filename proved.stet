@@ -3,6 +3,7 @@
 
 import ./core/exact { Exact, lowest_terms }
 import ./core/factors
+import ./core/floats { exact_value }
 import ./fractions { Fraction, Problem, Whole, fits }
 
 pub proof fn equal_fractions_have_the_same_terms<T: Whole>(a: Fraction<T>, b: Fraction<T>) {
@@ -56,6 +57,14 @@ pub proof fn division_multiplies_crosswise<T: Whole>(a: Fraction<T>, b: Fraction
     x.numerator * y.denominator,
     x.denominator * y.numerator,
   )
+}
+
+// A float's bits are read as the language reads them, whatever its sign and size.
+pub proof fn floats_keep_their_values() {
+  claim exact_value(0.0).has_value(0, 1) and exact_value(-0.0).has_value(0, 1)
+  claim exact_value(1.0).has_value(1, 1) and exact_value(-2.75).has_value(-11, 4)
+  claim exact_value(1e20).has_value(100_000_000_000_000_000_000, 1)
+  claim exact_value(0.1).has_value(3_602_879_701_896_397, 1 << 55)
 }
 
 // Each integer type is taken at its own value, and over its whole range.

@@ -110,3 +110,18 @@ pub proof fn found_lowest_terms(found: Exact, numerator: Int, denominator: Int) 
   lowest = lowest_terms(numerator, denominator)
   one_form_for_each_value(found, lowest)
 }
+
+pub proof fn only_one_is_closest(found: Exact, target: Exact, limit: Int) {
+  require target.denominator > 0, found.is_closest(target, limit)
+
+  claim every other: Exact {
+    if other.is_closest(target, limit) { other == found }
+  } by {
+    if other.is_closest(target, limit) {
+      prove found.is_as_good_as(other, target) and other.is_as_good_as(found, target)
+      prove found.is_as_good_as(Exact { numerator: 0, denominator: 1 }, target)
+      prove found.denominator == other.denominator
+      prove magnitude(found.numerator) == magnitude(other.numerator)
+    }
+  }
+}

@@ -1,7 +1,35 @@
 // Conversions between fractions and floats.
 
+part lemmas/floats
+
+import ./exact { Exact, lowest_terms }
+import ./factors { are_coprime, magnitude }
 import ./ratio { Ratio, Wide }
 import ./search { Divisor }
+
+// What a finite float stands for, by IEEE 754. Its bits are a sign, 11 of exponent and 52 of
+// mantissa.
+pub spec fn exact_value(x: F64) -> Exact {
+  opaque
+
+  claim result.denominator > 0
+
+  biased = x.bits() / (1 << 52) % (1 << 11)
+  mantissa = x.bits() % (1 << 52) + if biased == 0 { 0 } else { 1 << 52 }
+  exponent = max(biased, 1) - 1075
+  signed = if x.bits() >= 1 << 63 { -mantissa } else { mantissa }
+  times_two_to(signed, exponent)
+}
+
+spec fn times_two_to(n: Int, exponent: Int) -> Exact {
+  claim result.denominator > 0
+
+  if exponent < 0 {
+    Exact { numerator: n, denominator: 1 << -exponent }
+  } else {
+    Exact { numerator: n * (1 << exponent), denominator: 1 }
+  }
+}
 
 // A finite float's exact value.
 type Value =
@@ -9,7 +37,19 @@ type Value =
   | huge                  // At least 2^64 from 0.
   | tiny                  // Less than 2^-68 from 0, and not 0.
 
+spec fn Value.describes(self, x: Exact) -> Bool {
+  match self {
+    :terms(numerator, denominator) =>
+      x.has_value(numerator, denominator) and are_coprime(numerator, denominator)
+    :huge => magnitude(x.numerator) >= x.denominator * (1 << 64)
+    :tiny => 0 < magnitude(x.numerator) and magnitude(x.numerator) * (1 << 68) < x.denominator
+  }
+}
+
 fn value_of(x: F64) -> Value {
+  proved require x.is_finite()
+  claim result.describes(exact_value(x))
+
   if x == 0.0 { return :terms(0, 1) }
 
   // This takes the leading bit to be 1, which is only wrong for floats that are tiny either way.
@@ -17,6 +57,18 @@ fn value_of(x: F64) -> Value {
   zeros = min(mantissa.trailing_zeros(), 52)
   odd = if x < 0.0 { -i128(mantissa >> zeros) } else { i128(mantissa >> zeros) }
   exponent = Int((x.bits() >> 52) & 0x7ff) - 1075 + zeros
+  proof {
+    if (x.bits() >> 52) & 0x7ff == 0 {
+      subnormal_is_tiny(x)
+    } else {
+      prove mantissa == x.bits() % (1 << 52) + (1 << 52)
+      prove (mantissa >> zeros) * (1 << zeros) == mantissa
+      prove (mantissa >> zeros) % 2 == 1
+      prove exact_value(x) == times_two_to(odd * (1 << zeros), exponent - zeros)
+      zeros_move_to_exponent(odd, zeros, exponent)
+      sort_by_exponent(exact_value(x), odd, exponent)
+    }
+  }
 
   if exponent < -120 { return :tiny }
   if exponent < 0 { return :terms(odd, i128(1) << -exponent) }
@@ -26,18 +78,49 @@ fn value_of(x: F64) -> Value {
 
 // Returns a finite float's exact value, if a Ratio can hold it.
 pub fn exactly(x: F64) -> Ratio? {
+  spec value = exact_value(x)
+
+  proved require x.is_finite()
+  claim ratio.is_answer(result, lowest_terms(value.numerator, value.denominator))
+
+  proof lowest_terms_of_value(value_of(x), value)
   :terms(numerator, denominator) = value_of(x) else return none
   ratio.reduce(numerator, try Wide.of(denominator))
 }
 
 // Returns the closest fraction to a finite float's exact value, if a Ratio can hold it.
 pub fn closest(x: F64, limit: Wide) -> Ratio? {
+  spec value = exact_value(x)
+
   require limit > 0
+  proved require x.is_finite()
+  claim if result is some(found) { found.exact().is_closest(value, limit) }
+  claim every best: Exact {
+    if best.is_closest(value, limit) { ratio.is_answer(result, best) }
+  }
 
   match value_of(x) {
-    :terms(numerator, denominator) => search.closest(numerator, denominator, limit)
-    :huge => none
-    :tiny => ratio.reduce(0, 1)  // The next closest, 1/limit, is more than 2^-64 from 0.
+    :terms(numerator, denominator) => {
+      found = search.closest(numerator, denominator, limit)
+      proof same_value_has_same_closest(
+        found.exact(),
+        Exact { numerator, denominator },
+        value,
+        limit,
+      )
+      proof exact.only_one_is_closest(found.exact(), value, limit)
+      found
+    }
+    :huge => {
+      proof closest_to_huge_is_huge(value, limit)
+      none
+    }
+    :tiny => {
+      // The next closest, 1/limit, is more than 2^-64 from 0.
+      proof zero_is_closest(value, limit)
+      proof exact.only_one_is_closest(lowest_terms(0, 1), value, limit)
+      ratio.reduce(0, 1)
+    }
   }
 }
 

@@ -1,0 +1,176 @@
+// Why a float's parts give its exact value, and why the very large and very small need no search.
+
+part of floats
+
+proof fn subnormal_is_tiny(x: F64) {
+  require x != 0.0, (x.bits() >> 52) & 0x7ff == 0
+
+  claim Value.tiny.describes(exact_value(x))
+
+  unfold exact_value(x)
+  prove x.bits() / (1 << 52) % (1 << 11) == 0
+  prove x.bits() % (1 << 52) != 0
+  value = exact_value(x)
+  prove value == times_two_to(value.numerator, -1074)
+  smallest_exponent_is_tiny(value.numerator, -1074)
+}
+
+proof fn smallest_exponent_is_tiny(n: Int, exponent: Int) {
+  require 0 < magnitude(n) < 1 << 53, exponent < -120
+
+  claim Value.tiny.describes(times_two_to(n, exponent))
+
+  shift_of_sum(121, -exponent - 121)
+}
+
+proof fn zeros_move_to_exponent(odd: Int, zeros: Int, exponent: Int) {
+  spec moved = times_two_to(odd, exponent)
+
+  require zeros >= 0
+
+  claim times_two_to(odd * (1 << zeros), exponent - zeros)
+    .has_value(moved.numerator, moved.denominator)
+
+  if exponent < 0 {
+    shift_of_sum(zeros, -exponent)
+  } else if exponent < zeros {
+    shift_of_sum(exponent, zeros - exponent)
+  } else {
+    shift_of_sum(zeros, exponent - zeros)
+  }
+}
+
+proof fn sort_by_exponent(x: Exact, odd: Int, exponent: Int) {
+  spec plain = times_two_to(odd, exponent)
+
+  require x.denominator > 0, x.has_value(plain.numerator, plain.denominator)
+  require magnitude(odd) % 2 == 1, magnitude(odd) < 1 << 53
+
+  claim are_coprime(plain.numerator, plain.denominator)
+  claim if exponent < -120 { Value.tiny.describes(x) }
+  claim if exponent >= 64 or magnitude(plain.numerator) >= 1 << 64 { Value.huge.describes(x) }
+
+  if exponent < 0 {
+    odd_is_coprime(odd, -exponent)
+    if exponent < -120 {
+      shift_of_sum(121, -exponent - 121)
+      prove magnitude(x.numerator) * plain.denominator == magnitude(odd) * x.denominator
+      product_grows(magnitude(x.numerator), 1 << 121, magnitude(x.numerator), plain.denominator)
+      product_grows(magnitude(odd), x.denominator, (1 << 53) - 1, x.denominator)
+    }
+  } else {
+    factors.coprime_by_sum(plain.numerator, 1, 0, 1)
+    if exponent >= 64 { shift_of_sum(64, exponent - 64) }
+  }
+}
+
+proof fn odd_is_coprime(odd: Int, count: Int) {
+  require magnitude(odd) % 2 == 1, count >= 0
+  decreases count
+
+  claim are_coprime(odd, 1 << count)
+
+  if count == 0 {
+    factors.coprime_by_sum(odd, 1, 0, 1)
+  } else {
+    odd_is_coprime(odd, count - 1)
+    shift_of_sum(1, count - 1)
+    factors.factors_are_coprime(odd, 1 << (count - 1), odd, 1, 1 << (count - 1), 1)
+    factors.coprime_by_sum(2, odd, (1 - odd) / 2, 1)
+    factors.product_is_coprime(2, 1 << (count - 1), odd)
+  }
+}
+
+proof fn lowest_terms_of_value(value: Value, x: Exact) {
+  spec lowest = lowest_terms(x.numerator, x.denominator)
+
+  require x.denominator > 0, value.describes(x)
+
+  claim if value is :terms(numerator, denominator) {
+    lowest == Exact { numerator, denominator } and lowest == lowest_terms(numerator, denominator)
+  } else {
+    not ratio.is_wide(lowest)
+  }
+
+  exact.lowest_terms_are_right(x.numerator, x.denominator)
+  if value is :terms(numerator, denominator) {
+    exact.found_lowest_terms(Exact { numerator, denominator }, x.numerator, x.denominator)
+    exact.found_lowest_terms(Exact { numerator, denominator }, numerator, denominator)
+  } else {
+    prove magnitude(lowest.numerator) * x.denominator == magnitude(x.numerator) * lowest.denominator
+  }
+}
+
+proof fn zero_is_closest(x: Exact, limit: Int) {
+  require Value.tiny.describes(x), 0 < limit <= ratio.widest
+
+  claim lowest_terms(0, 1).is_closest(x, limit)
+
+  zero = Exact { numerator: 0, denominator: 1 }
+  exact.found_lowest_terms(zero, 0, 1)
+  prove every other: Exact {
+    if 0 < other.denominator <= limit { zero.is_as_good_as(other, x) }
+  } by {
+    if 0 < other.denominator <= limit and other.numerator != 0 {
+      product_grows(magnitude(x.numerator), other.denominator, magnitude(x.numerator), 1 << 64)
+      prove magnitude(other.numerator * x.denominator) >= x.denominator
+      prove zero.is_closer(other, x)
+    }
+  }
+}
+
+// 2^64 is closer than any fraction whose numerator is smaller.
+proof fn closest_to_huge_is_huge(x: Exact, limit: Int) {
+  require x.denominator > 0, Value.huge.describes(x)
+
+  claim every best: Exact {
+    if best.is_closest(x, limit) { not ratio.is_wide(best) }
+  } by {
+    if best.is_closest(x, limit) and ratio.is_wide(best) {
+      edge = Exact { numerator: if x.numerator < 0 { -(1 << 64) } else { 1 << 64 }, denominator: 1 }
+      prove best.is_as_good_as(edge, x)
+      prove edge.is_closer(best, x)
+    }
+  }
+}
+
+proof fn same_value_has_same_closest(found: Exact, x: Exact, same: Exact, limit: Int) {
+  require x.denominator > 0, same.denominator > 0, same.has_value(x.numerator, x.denominator)
+  require found.is_closest(x, limit)
+
+  claim found.is_closest(same, limit)
+
+  prove every other: Exact {
+    if 0 < other.denominator <= limit { found.is_as_good_as(other, same) }
+  } by {
+    if 0 < other.denominator <= limit {
+      same_value_has_same_closer(found, other, x, same)
+      same_value_has_same_closer(other, found, x, same)
+    }
+  }
+}
+
+proof fn same_value_has_same_closer(a: Exact, b: Exact, x: Exact, same: Exact) {
+  require x.denominator > 0, same.denominator > 0, same.has_value(x.numerator, x.denominator)
+
+  claim a.is_closer(b, x) == a.is_closer(b, same)
+
+  errors_scale(a, x, same)
+  errors_scale(b, x, same)
+  prove (error(a, x) * b.denominator - error(b, x) * a.denominator) * same.denominator
+    == (error(a, same) * b.denominator - error(b, same) * a.denominator) * x.denominator
+}
+
+// How far a is from x, times both denominators.
+spec fn error(a: Exact, x: Exact) -> Int {
+  magnitude(a.numerator * x.denominator - x.numerator * a.denominator)
+}
+
+proof fn errors_scale(a: Exact, x: Exact, same: Exact) {
+  require x.denominator > 0, same.denominator > 0, same.has_value(x.numerator, x.denominator)
+
+  claim error(a, x) * same.denominator == error(a, same) * x.denominator
+
+  prove (a.numerator * x.denominator - x.numerator * a.denominator) * same.denominator
+    == (a.numerator * same.denominator - same.numerator * a.denominator) * x.denominator
+}
