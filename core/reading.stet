@@ -1,8 +1,12 @@
 // Reads fractions, mixed numbers and decimals. A small fraction can have a long text, as 1/97 does
 // when it's a decimal, so the digits are read as big numbers and only the lowest terms have to fit.
 
+part lemmas/reading
+
 import big { Nat }
 import ../fractions { Problem }
+import ./exact { Exact, lowest_terms }
+import ./factors { gcd, magnitude }
 import ./ratio { Ratio, Wide }
 
 // The size of a number as it was written.
@@ -77,16 +81,20 @@ fn power_of_ten(exponent: Size) -> Nat { Nat.from_u64(10).pow(exponent) }
 // Euclid's algorithm, which rebuilds the fraction in lowest terms from its quotients. The terms
 // only grow, so it can stop when one doesn't fit, which is within a hundred divisions for any text.
 fn reduce(written: Written) -> Ratio? {
-  proved require written.bottom.value() > 0
+  spec x = written.exact()
 
+  proved require x.denominator > 0
+
+  claim ratio.is_answer(result, lowest_terms(x.numerator, x.denominator))
   claim terminates
 
   var dividend = written.top, divisor = written.bottom
   var latest: (Wide, Wide) = (1, 0), earlier: (Wide, Wide) = (0, 1)
   while dividend.div_rem(divisor) is some(division) {
-    invariant latest.1 * dividend.value() + earlier.1 * divisor.value() == written.bottom.value()
+    invariant rebuilds(x, terms(latest), terms(earlier), dividend.value(), divisor.value())
     decreases divisor.value()
 
+    proof terms_only_grow(x, terms(latest), terms(earlier), dividend.value(), divisor.value())
     quotient = try division.quotient.to_u64()
     top = try next_term(latest.0, quotient, earlier.0)
     bottom = try next_term(latest.1, quotient, earlier.1)
@@ -94,9 +102,15 @@ fn reduce(written: Written) -> Ratio? {
     dividend = replace(edit divisor, division.remainder)
   }
 
+  proof last_terms_are_lowest(x, terms(latest), terms(earlier), dividend.value())
   ratio.reduce(latest.0, latest.1)
 }
 
 fn next_term(latest: Wide, quotient: u64, earlier: Wide) -> Wide? {
+  spec next = latest * quotient + earlier
+
+  proved require latest >= 0 and earlier >= 0
+  claim if result is some(term) { term == next } else { next > ratio.widest }
+
   Wide.of(try (try latest.checked_mul(quotient)).checked_add(earlier))
 }
