@@ -10,6 +10,7 @@ part whole
 import ./core/exact { Exact, lowest_terms }
 import ./core/factors { are_coprime }
 import ./core/floats
+import ./core/notation { meaning }
 import ./core/printing
 import ./core/ratio { Ratio }
 import ./core/reading
@@ -319,7 +320,21 @@ pub fn Fraction.to_float(self) -> F64 { floats.nearest_float(@ratio()) }
 
 // Reads a fraction ("-3/4"), a mixed number ("1 1/2") or a decimal ("0.75", "2.5e-3" or "0.1(6)")
 // exactly. The text can be of any length, so long as its lowest terms fit.
-pub fn Fraction.parse(text: Str) -> Fraction<T> fails Problem { narrow<T>(reading.read(text)) }
+pub fn Fraction.parse(text: Str) -> Fraction<T> fails Problem {
+  claim if meaning(text) is some(written) {
+    if written.denominator == 0 {
+      fails :division_by_zero
+    } else if fits<T>(written.reduced()) {
+      succeeds and result.exact() == written.reduced()
+    } else {
+      fails :overflow
+    }
+  } else {
+    fails :malformed
+  }
+
+  narrow<T>(reading.read(text))
+}
 
 // Returns the exact decimal, with the digits that repeat in parentheses, so 1/6 is "0.1(6)". There
 // can be nearly as many of those as the denominator, so it fails if there would be more than

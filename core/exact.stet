@@ -64,6 +64,8 @@ pub spec fn lowest_terms(numerator: Int, denominator: Int) -> Exact {
   Exact { numerator: numerator / common * sign, denominator: denominator / common * sign }
 }
 
+pub spec fn Exact.reduced(self) -> Exact { lowest_terms(@numerator, @denominator) }
+
 pub spec fn Exact.plus(self, other: Exact) -> Exact {
   lowest_terms(
     @numerator * other.denominator + other.numerator * @denominator,
@@ -109,6 +111,23 @@ pub proof fn found_lowest_terms(found: Exact, numerator: Int, denominator: Int) 
   lowest_terms_are_right(numerator, denominator)
   lowest = lowest_terms(numerator, denominator)
   one_form_for_each_value(found, lowest)
+}
+
+pub proof fn negating_keeps_terms(x: Exact) {
+  require x.denominator != 0
+  claim x.negated().reduced() == x.reduced().negated()
+
+  lowest_terms_are_right(x.numerator, x.denominator)
+  lowest = x.reduced()
+  factors.factors_are_coprime(
+    lowest.numerator,
+    lowest.denominator,
+    -lowest.numerator,
+    -1,
+    lowest.denominator,
+    1,
+  )
+  found_lowest_terms(lowest.negated(), -x.numerator, x.denominator)
 }
 
 pub proof fn only_one_is_closest(found: Exact, target: Exact, limit: Int) {

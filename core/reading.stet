@@ -7,31 +7,61 @@ import big { Nat }
 import ../fractions { Problem }
 import ./exact { Exact, lowest_terms }
 import ./factors { gcd, magnitude }
+import ./notation
 import ./ratio { Ratio, Wide }
 
 // The size of a number as it was written.
 type Written { top: Nat, bottom: Nat }
 
 pub fn read(text: Str) -> Ratio fails Problem {
+  claim if notation.meaning(text) is some(x) {
+    if x.denominator == 0 {
+      fails :division_by_zero
+    } else if succeeds {
+      result.exact() == x.reduced()
+    } else {
+      fails :overflow and not ratio.is_wide(x.reduced())
+    }
+  } else {
+    fails :malformed
+  }
+
+  proof unfold notation.meaning(text)
   (is_negative, unsigned) = split_sign(text.trim())
   (before, after) = unsigned.cut('/')
   written = if after is some(bottom) { read_slashed(before, bottom) } else { read_decimal(before) }
   if written.bottom.is_zero() { fail :division_by_zero }
 
+  proof exact.negating_keeps_terms(written.exact())
   size = reduce(written) else fail :overflow
   if is_negative { size.negated() } else { size }
 }
 
 fn split_sign(text: Str) -> (Bool, Str) {
+  claim result.0 == notation.split_sign(text).0 and result.1 == notation.split_sign(text).1
+
   if text.strip_prefix("-") is some(rest) { (true, rest) } else { (false, text.trim_prefix("+")) }
 }
 
 fn read_digits(text: Str) -> Nat fails Problem {
+  claim if notation.number(text) is some(n) {
+    succeeds and result.value() == n
+  } else {
+    fails :malformed
+  }
+
   Nat.parse_decimal(text, max_digits: text.size) else fail :malformed
 }
 
 // Reads the two sides of "3/4" or "1 3/4".
 fn read_slashed(before: Str, after: Str) -> Written fails Problem {
+  claim if notation.slashed(before, after) is some(x) {
+    succeeds and result.exact() == x
+  } else {
+    fails :malformed
+  }
+
+  proof unfold notation.slashed(before, after)
   bottom = read_digits(after.trim())
   (first, second) = before.trim_end().cut(' ')
   part_text = second else return Written { top: read_digits(first), bottom }
@@ -42,33 +72,76 @@ fn read_slashed(before: Str, after: Str) -> Written fails Problem {
   Written { top: read_digits(first).mul(bottom).add(part), bottom }
 }
 
-// Reads "12", "1.25", ".5", "0.1(6)" or "2.5e-3".
+// Reads a decimal that may have an exponent, as in "2.5e-3".
 fn read_decimal(text: Str) -> Written fails Problem {
-  (mantissa, exponent) = if text.has('E') { text.cut('E') } else { text.cut('e') }
-  (whole, after_point) = mantissa.cut('.')
-  (places, in_parentheses) = (after_point else "").cut('(')
-  if whole.is_empty() and places.is_empty() and in_parentheses is none { fail :malformed }
-
-  var written = Written { top: read_digits("0{whole}{places}"), bottom: power_of_ten(places.size) }
-  if in_parentheses is some(rest) {
-    // A cycle stands for itself over as many nines, so 0.(27) is 27/99.
-    cycle = rest.strip_suffix(")") else fail :malformed
-    nines = read_digits("9".repeat(cycle.size))
-    written.top = written.top.mul(nines).add(read_digits(cycle))
-    written.bottom = written.bottom.mul(nines)
+  claim if notation.scientific(text) is some(x) {
+    x.denominator > 0
+      and if succeeds { stands_for(result.exact(), x) } else { fails :overflow and is_too_large(x) }
+  } else {
+    fails :malformed
   }
 
+  proof unfold notation.scientific(text)
+  (mantissa, exponent) = if text.has('E') { text.cut('E') } else { text.cut('e') }
+  var written = read_mantissa(mantissa)
   if exponent is some(power) { shift_point(edit written, power, mantissa.size) }
   written
 }
 
+// Reads "12", "1.25", ".5" or "0.1(6)".
+fn read_mantissa(text: Str) -> Written fails Problem {
+  claim if notation.pointed(text) is some(x) {
+    succeeds and result.exact() == x
+  } else {
+    fails :malformed
+  }
+
+  claim if succeeds { has_few_digits(result.exact(), text.size) }
+
+  proof unfold notation.pointed(text)
+  (whole, after_point) = text.cut('.')
+  (places, in_parentheses) = (after_point else "").cut('(')
+  if whole.is_empty() and places.is_empty() and in_parentheses is none { fail :malformed }
+
+  proof leading_zero_is_ignored(whole, places)
+  var written = Written { top: read_digits("0{whole}{places}"), bottom: power_of_ten(places.size) }
+  proof ending_has_few_digits(whole, places, text.size)
+  if in_parentheses is some(rest) {
+    // A cycle stands for itself over as many nines, so 0.(27) is 27/99.
+    cycle = rest.strip_suffix(")") else fail :malformed
+    proof nines_are_one_short("9".repeat(cycle.size))
+    nines = read_digits("9".repeat(cycle.size))
+    written.top = written.top.mul(nines).add(read_digits(cycle))
+    written.bottom = written.bottom.mul(nines)
+    proof cycle_has_few_digits(whole, places, cycle, text.size)
+  }
+
+  written
+}
+
 fn shift_point(edit written: Written, exponent: Str, digit_count: Size) fails Problem {
+  spec start = (old written).exact()
+
+  proved require has_few_digits(start, digit_count) and digit_count <= 1 << 48
+  claim if notation.shifted(start, exponent) is some(x) {
+    x.denominator > 0
+      and if succeeds {
+        stands_for(written.exact(), x)
+      } else {
+        fails :overflow and is_too_large(x)
+      }
+  } else {
+    fails :malformed
+  }
+
   (is_negative, digits) = split_sign(exponent)
   distance = read_digits(digits)
+  proof if start.numerator == 0 { zero_is_zero(start.denominator, pow10(distance.value())) }
   if written.top.is_zero() { return }
 
   // Once the point is 20 places past all the digits, one term is over 2^64. Stopping here keeps a
   // short text such as "1e999999999" from using up the memory.
+  proof far_point_overflows(start, digit_count, distance.value())
   places = Size.of(distance.to_u64() else fail :overflow) else fail :overflow
   if places > digit_count + 20 { fail :overflow }
 
@@ -76,7 +149,12 @@ fn shift_point(edit written: Written, exponent: Str, digit_count: Size) fails Pr
   term = term.mul(power_of_ten(places))
 }
 
-fn power_of_ten(exponent: Size) -> Nat { Nat.from_u64(10).pow(exponent) }
+fn power_of_ten(exponent: Size) -> Nat {
+  claim result.value() == pow10(exponent)
+
+  proof powers_of_ten_agree(exponent)
+  Nat.from_u64(10).pow(exponent)
+}
 
 // Euclid's algorithm, which rebuilds the fraction in lowest terms from its quotients. The terms
 // only grow, so it can stop when one doesn't fit, which is within a hundred divisions for any text.
@@ -85,7 +163,7 @@ fn reduce(written: Written) -> Ratio? {
 
   proved require x.denominator > 0
 
-  claim ratio.is_answer(result, lowest_terms(x.numerator, x.denominator))
+  claim ratio.is_answer(result, x.reduced())
   claim terminates
 
   var dividend = written.top, divisor = written.bottom

@@ -1,0 +1,107 @@
+// What a text means as a number, for the claims about reading and printing. None of it is compiled.
+
+import ./exact { Exact }
+
+// The terms are as they were written, so they aren't reduced, and the denominator may be 0. It's
+// none if the text isn't a number.
+pub spec fn meaning(text: [u8]) -> Exact? {
+  opaque
+
+  (is_negative, unsigned) = split_sign(text.trim())
+  (before, after) = unsigned.cut('/')
+  size = try (if after is some(bottom) { slashed(before, bottom) } else { scientific(before) })
+  if is_negative { size.negated() } else { size }
+}
+
+pub spec fn split_sign(text: [u8]) -> (Bool, [u8]) {
+  has_sign = text.size > 0 and text[0] is '-' | '+'
+  if has_sign { (text[0] == '-', text[1..]) } else { (false, text) }
+}
+
+pub spec fn are_digits(text: [u8]) -> Bool {
+  every c in text { '0' <= c <= '9' }
+}
+
+pub spec fn number(text: [u8]) -> Int? {
+  if text.size > 0 and are_digits(text) { value_of_digits(text, 10) } else { none }
+}
+
+// The two sides of "3/4" or "1 3/4".
+pub spec fn slashed(before: [u8], after: [u8]) -> Exact? {
+  opaque
+
+  bottom = try number(after.trim())
+  (first, second) = before.trim_end_chars(whitespace).cut(' ')
+  whole = try number(first)
+  part_text = second else return Exact { numerator: whole, denominator: bottom }
+  part = try number(part_text.trim())
+  if part >= bottom > 0 { return none }
+  Exact { numerator: whole * bottom + part, denominator: bottom }
+}
+
+const whitespace = ascii_set(" \t\n\r\u{c}")
+
+// A decimal that may have an exponent, as in "2.5e-3".
+pub spec fn scientific(text: [u8]) -> Exact? {
+  opaque
+
+  (mantissa, exponent) = if text.has('E') { text.cut('E') } else { text.cut('e') }
+  x = try pointed(mantissa)
+  if exponent is some(power) { shifted(x, power) } else { x }
+}
+
+pub spec fn shifted(x: Exact, exponent: [u8]) -> Exact? {
+  (is_negative, digits) = split_sign(exponent)
+  scale = pow10(try number(digits))
+  if is_negative {
+    Exact { numerator: x.numerator, denominator: x.denominator * scale }
+  } else {
+    Exact { numerator: x.numerator * scale, denominator: x.denominator }
+  }
+}
+
+// "12", "1.25", ".5" or "0.1(6)".
+pub spec fn pointed(text: [u8]) -> Exact? {
+  opaque
+
+  (whole, after_point) = text.cut('.')
+  (places, in_parentheses) = (after_point else []).cut('(')
+  if not are_digits(whole) or not are_digits(places) { return none }
+
+  x = ending(whole, places)
+  rest = in_parentheses else return if whole.size + places.size > 0 { x } else { none }
+  if not rest.ends_with(")") or number(rest[..rest.size - 1]) is none { return none }
+  with_cycle(x, rest[..rest.size - 1])
+}
+
+// A decimal that ends after these places.
+pub spec fn ending(whole: [u8], places: [u8]) -> Exact {
+  Exact { numerator: value_of_digits(whole + places, 10), denominator: pow10(places.size) }
+}
+
+// Follows a decimal's last place with a cycle, which stands for itself over as many nines.
+pub spec fn with_cycle(x: Exact, cycle: [u8]) -> Exact {
+  nines = pow10(cycle.size) - 1
+  Exact {
+    numerator: x.numerator * nines + value_of_digits(cycle, 10),
+    denominator: x.denominator * nines,
+  }
+}
+
+pub proof fn digits_join(a: [u8], b: [u8]) {
+  decreases b.size
+
+  claim value_of_digits(a + b, 10)
+    == value_of_digits(a, 10) * pow10(b.size) + value_of_digits(b, 10)
+
+  if b.size > 0 { digits_join(a, b[..b.size - 1]) }
+}
+
+pub proof fn digits_are_below_a_power(digits: [u8]) {
+  require are_digits(digits)
+  decreases digits.size
+
+  claim value_of_digits(digits, 10) < pow10(digits.size)
+
+  if digits.size > 0 { digits_are_below_a_power(digits[..digits.size - 1]) }
+}
