@@ -10,7 +10,7 @@ part whole
 import ./core/exact { Exact, lowest_terms }
 import ./core/factors { are_coprime }
 import ./core/floats
-import ./core/notation { meaning }
+import ./core/notation { meaning, spells }
 import ./core/printing
 import ./core/ratio { Ratio }
 import ./core/reading
@@ -61,6 +61,14 @@ Fraction<T> is Shown {
 // JSON and the other formats write a fraction as that text.
 pub Fraction<T> is FromText {
   fn read(text: Str) -> Fraction<T>? {
+    claim if meaning(text) is some(written)
+        and written.denominator != 0
+        and fits<T>(written.reduced()) {
+      result is some(x) and x.exact() == written.reduced()
+    } else {
+      result is none
+    }
+
     Fraction<T>.parse(text) catch _ { none }
   }
 }
@@ -349,7 +357,11 @@ pub fn Fraction.to_fixed(self, places: Size, rule: Round) -> Text {
 }
 
 // Returns the whole part and then the rest, as in "1 1/2" or "-2 3/4".
-pub fn Fraction.to_mixed(self) -> Text { printing.mixed(@ratio()) }
+pub fn Fraction.to_mixed(self) -> Text {
+  claim spells(result, @exact())
+
+  printing.mixed(@ratio())
+}
 
 fn positive<T: Whole>(denominator: T) -> Wide fails Problem {
   claim if denominator.wide() > 0 {

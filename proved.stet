@@ -4,6 +4,7 @@
 import ./core/exact { Exact, lowest_terms }
 import ./core/factors
 import ./core/floats { exact_value }
+import ./core/notation { meaning, spells }
 import ./fractions { Fraction, Problem, Whole, fits }
 
 pub proof fn equal_fractions_have_the_same_terms<T: Whole>(a: Fraction<T>, b: Fraction<T>) {
@@ -57,6 +58,34 @@ pub proof fn division_multiplies_crosswise<T: Whole>(a: Fraction<T>, b: Fraction
     x.numerator * y.denominator,
     x.denominator * y.numerator,
   )
+}
+
+// These print a fraction and read it back with the real calls. They're private, so that they're
+// proved for the eight types that `use_every_type` gives them, since the trait doesn't say how an
+// integer prints.
+
+fn text_reads_back<T: Whole>(x: Fraction<T>) -> Fraction<T> fails Problem {
+  claim succeeds and result.exact() == x.exact()
+
+  proof notation.terms_spell_it(x.exact())
+  read_back("{x}", x)
+}
+
+fn mixed_number_reads_back<T: Whole>(x: Fraction<T>) -> Fraction<T> fails Problem {
+  claim succeeds and result.exact() == x.exact()
+
+  read_back(x.to_mixed(), x)
+}
+
+fn read_back<T: Whole>(text: Str, x: Fraction<T>) -> Fraction<T> fails Problem {
+  proved require spells(text, x.exact())
+  claim succeeds and result.exact() == x.exact()
+
+  proof if meaning(text) is some(written) {
+    exact.found_lowest_terms(x.exact(), written.numerator, written.denominator)
+  }
+
+  Fraction<T>.parse(text)
 }
 
 // A float's bits are read as the language reads them, whatever its sign and size.
@@ -114,4 +143,5 @@ fn use_everything<T: Whole>(number: T) fails Problem {
   _ = (x.convert<u8>(), x.convert<u16>(), x.convert<u32>(), x.convert<u64>())
   _ = (Fraction<T>.from_float(x.to_float()), Fraction.closest_to_float(0.5, number))
   _ = (Fraction<T>.parse("{x}"), x.to_decimal(1), x.to_fixed(1, :up), x.to_mixed())
+  _ = (text_reads_back(x), mixed_number_reads_back(x))
 }

@@ -1,5 +1,7 @@
 // What a text means as a number, for the claims about reading and printing. None of it is compiled.
 
+part lemmas/notation
+
 import ./exact { Exact }
 
 // The terms are as they were written, so they aren't reduced, and the denominator may be 0. It's
@@ -10,7 +12,7 @@ pub spec fn meaning(text: [u8]) -> Exact? {
   (is_negative, unsigned) = split_sign(text.trim())
   (before, after) = unsigned.cut('/')
   size = try (if after is some(bottom) { slashed(before, bottom) } else { scientific(before) })
-  if is_negative { size.negated() } else { size }
+  signed(is_negative, size)
 }
 
 pub spec fn split_sign(text: [u8]) -> (Bool, [u8]) {
@@ -88,20 +90,17 @@ pub spec fn with_cycle(x: Exact, cycle: [u8]) -> Exact {
   }
 }
 
-pub proof fn digits_join(a: [u8], b: [u8]) {
-  decreases b.size
-
-  claim value_of_digits(a + b, 10)
-    == value_of_digits(a, 10) * pow10(b.size) + value_of_digits(b, 10)
-
-  if b.size > 0 { digits_join(a, b[..b.size - 1]) }
+// Whether the text stands for exactly this fraction.
+pub spec fn spells(text: [u8], x: Exact) -> Bool {
+  meaning(text) is some(written)
+    and written.denominator > 0
+    and x.has_value(written.numerator, written.denominator)
 }
 
-pub proof fn digits_are_below_a_power(digits: [u8]) {
-  require are_digits(digits)
-  decreases digits.size
+pub spec fn sign_text(is_negative: Bool) -> [u8] {
+  if is_negative { "-" } else { "" }
+}
 
-  claim value_of_digits(digits, 10) < pow10(digits.size)
-
-  if digits.size > 0 { digits_are_below_a_power(digits[..digits.size - 1]) }
+pub spec fn signed(is_negative: Bool, size: Exact) -> Exact {
+  if is_negative { size.negated() } else { size }
 }

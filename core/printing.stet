@@ -1,5 +1,6 @@
 // Fractions as decimals and as mixed numbers.
 
+import ./notation { spells }
 import ./ratio { Ratio, Wide }
 import ./rounding
 
@@ -83,9 +84,14 @@ fn add_one(edit digits: [Digit]) -> Bool {
 }
 
 pub fn mixed(x: Ratio) -> Text {
+  claim spells(result, x.exact())
+
+  proof notation.terms_spell_it(x.exact())
   if x.denominator == 1 { return "{x.numerator}" }
   if whole_part(x) == 0 { return "{x.numerator}/{x.denominator}" }
-  "{minus(x)}{whole_part(x)} {x.numerator.abs() % x.denominator}/{x.denominator}"
+  part = x.numerator.abs() % x.denominator
+  proof notation.meaning_of_mixed(x.numerator < 0, whole_part(x), part, x.denominator)
+  "{minus(x)}{whole_part(x)} {part}/{x.denominator}"
 }
 
 fn minus(x: Ratio) -> Str {

@@ -1,0 +1,142 @@
+// What digits add up to, and what each form that's printed means.
+
+part of notation
+
+pub proof fn digits_join(a: [u8], b: [u8]) {
+  decreases b.size
+
+  claim value_of_digits(a + b, 10)
+    == value_of_digits(a, 10) * pow10(b.size) + value_of_digits(b, 10)
+
+  if b.size > 0 { digits_join(a, b[..b.size - 1]) }
+}
+
+pub proof fn digits_are_below_a_power(digits: [u8]) {
+  require are_digits(digits)
+  decreases digits.size
+
+  claim value_of_digits(digits, 10) < pow10(digits.size)
+
+  if digits.size > 0 { digits_are_below_a_power(digits[..digits.size - 1]) }
+}
+
+pub proof fn prints_as_digits(n: Int) {
+  require n >= 0
+
+  claim number(decimal(n)) == some(n)
+
+  decimal_back(n)
+}
+
+proof fn cut_at_first(before: [u8], c: u8, after: [u8]) {
+  spec text = before + [c] + after
+
+  require not before.has(c)
+
+  claim text.cut(c).0 == before and text.cut(c).1 == some(after)
+
+  prove text[before.size] == c
+  prove text.find_or_end(c) == before.size
+}
+
+// It starts with a digit, and doesn't end with whitespace.
+spec fn is_bare(text: [u8]) -> Bool {
+  text.size > 0 and '0' <= text[0] <= '9' and text[text.size - 1] > ' '
+}
+
+proof fn nothing_to_trim(text: [u8]) {
+  require text.size > 0, text[0] > ' ', text[text.size - 1] > ' '
+
+  claim text.trim() == text and text.trim_end_chars(whitespace) == text
+}
+
+proof fn sign_comes_off(is_negative: Bool, rest: [u8]) {
+  spec text = sign_text(is_negative) + rest
+
+  require is_bare(rest)
+
+  claim split_sign(text.trim()).0 == is_negative and split_sign(text.trim()).1 == rest
+
+  nothing_to_trim(text)
+}
+
+// "-12"
+pub proof fn meaning_of_whole(is_negative: Bool, whole: [u8]) {
+  require number(whole) is not none
+
+  claim meaning(sign_text(is_negative) + whole) == some(signed(is_negative, ending(whole, [])))
+
+  meaning_of_pointed(is_negative, whole)
+  unfold pointed(whole)
+}
+
+proof fn meaning_of_pointed(is_negative: Bool, rest: [u8]) {
+  require is_bare(rest), every c in rest { c is '0'..='9' | '.' | '(' | ')' }
+
+  claim if pointed(rest) is some(x) {
+    meaning(sign_text(is_negative) + rest) == some(signed(is_negative, x))
+  }
+
+  sign_comes_off(is_negative, rest)
+  unfold meaning(sign_text(is_negative) + rest)
+  unfold scientific(rest)
+}
+
+// "-3/4"
+proof fn meaning_of_fraction(is_negative: Bool, top: Int, bottom: Int) {
+  require top >= 0, bottom >= 0
+
+  claim meaning(sign_text(is_negative) + decimal(top) + "/" + decimal(bottom))
+    == some(signed(is_negative, Exact { numerator: top, denominator: bottom }))
+
+  prints_as_digits(top)
+  prints_as_digits(bottom)
+  nothing_to_trim(decimal(top))
+  nothing_to_trim(decimal(bottom))
+  unfold slashed(decimal(top), decimal(bottom))
+  meaning_of_slashed(is_negative, decimal(top), decimal(bottom))
+}
+
+pub proof fn terms_spell_it(x: Exact) {
+  require x.denominator > 0
+
+  claim spells(signed_decimal(x.numerator) + "/" + decimal(x.denominator), x)
+  claim if x.denominator == 1 { spells(signed_decimal(x.numerator), x) }
+
+  size = max(x.numerator, -x.numerator)
+  prints_as_digits(size)
+  meaning_of_whole(x.numerator < 0, decimal(size))
+  meaning_of_fraction(x.numerator < 0, size, x.denominator)
+}
+
+// "-1 3/4"
+pub proof fn meaning_of_mixed(is_negative: Bool, whole: Int, part: Int, bottom: Int) {
+  require whole >= 0, 0 <= part < bottom
+
+  claim meaning(
+    sign_text(is_negative) + decimal(whole) + " " + decimal(part) + "/" + decimal(bottom)
+  ) == some(signed(is_negative, Exact { numerator: whole * bottom + part, denominator: bottom }))
+
+  before = decimal(whole) + " " + decimal(part)
+  prints_as_digits(whole)
+  prints_as_digits(part)
+  prints_as_digits(bottom)
+  nothing_to_trim(before)
+  nothing_to_trim(decimal(part))
+  nothing_to_trim(decimal(bottom))
+  cut_at_first(decimal(whole), ' ', decimal(part))
+  unfold slashed(before, decimal(bottom))
+  meaning_of_slashed(is_negative, before, decimal(bottom))
+}
+
+proof fn meaning_of_slashed(is_negative: Bool, before: [u8], after: [u8]) {
+  spec text = sign_text(is_negative) + before + "/" + after
+
+  require is_bare(before), is_bare(after), not before.has('/')
+
+  claim if slashed(before, after) is some(x) { meaning(text) == some(signed(is_negative, x)) }
+
+  sign_comes_off(is_negative, before + "/" + after)
+  cut_at_first(before, '/', after)
+  unfold meaning(text)
+}
