@@ -348,6 +348,8 @@ pub fn Fraction.parse(text: Str) -> Fraction<T> fails Problem {
 // can be nearly as many of those as the denominator, so it fails if there would be more than
 // max_places digits after the point.
 pub fn Fraction.to_decimal(self, max_places: Size) -> Text fails Problem {
+  claim if succeeds { spells(result, @exact()) } else { fails :too_many_places }
+
   printing.repeating(@ratio(), max_places) else fail :too_many_places
 }
 

@@ -77,6 +77,12 @@ fn mixed_number_reads_back<T: Whole>(x: Fraction<T>) -> Fraction<T> fails Proble
   read_back(x.to_mixed(), x)
 }
 
+fn decimal_reads_back<T: Whole>(x: Fraction<T>, max_places: Size) -> Fraction<T> fails Problem {
+  claim if succeeds { result.exact() == x.exact() } else { fails :too_many_places }
+
+  read_back(x.to_decimal(max_places), x)
+}
+
 fn read_back<T: Whole>(text: Str, x: Fraction<T>) -> Fraction<T> fails Problem {
   proved require spells(text, x.exact())
   claim succeeds and result.exact() == x.exact()
@@ -143,5 +149,5 @@ fn use_everything<T: Whole>(number: T) fails Problem {
   _ = (x.convert<u8>(), x.convert<u16>(), x.convert<u32>(), x.convert<u64>())
   _ = (Fraction<T>.from_float(x.to_float()), Fraction.closest_to_float(0.5, number))
   _ = (Fraction<T>.parse("{x}"), x.to_decimal(1), x.to_fixed(1, :up), x.to_mixed())
-  _ = (text_reads_back(x), mixed_number_reads_back(x))
+  _ = (text_reads_back(x), mixed_number_reads_back(x), decimal_reads_back(x, 1))
 }

@@ -1,6 +1,10 @@
 // Fractions as decimals and as mixed numbers.
 
-import ./notation { spells }
+part lemmas/printing
+
+import ./exact { Exact }
+import ./factors { magnitude }
+import ./notation { are_digits, spells }
 import ./ratio { Ratio, Wide }
 import ./rounding
 
@@ -14,6 +18,8 @@ fn LongDivision.new(x: Ratio) -> LongDivision {
 }
 
 fn LongDivision.next_digit(edit self) -> Digit {
+  claim (old @remainder) * 10 == result * @divisor + @remainder and @divisor == old @divisor
+
   tens = @remainder * 10
   digit = tens / @divisor
   @remainder = tens % @divisor
@@ -22,20 +28,43 @@ fn LongDivision.next_digit(edit self) -> Digit {
 
 // Returns none if it would take more than max_places digits after the point.
 pub fn repeating(x: Ratio, max_places: Size) -> Text? {
+  claim if result is some(decimal) { spells(decimal, x.exact()) }
+
+  proof notation.terms_spell_it(x.exact())
   if x.denominator == 1 { return "{x.numerator}" }
 
   var division = LongDivision(x), text = "{minus(x)}{whole_part(x)}."
+  spec start = text
+  spec var places: [u8] = []
   leading = places_before_cycle(x.denominator)
   if leading > max_places { return none }
-  for _ in 0..leading { text.add_int(division.next_digit()) }
+  for _ in 0..leading {
+    invariant text == start + places and division.divisor == x.denominator
+    invariant divides_into(magnitude(x.numerator) % x.denominator, places, division)
+
+    digit = division.next_digit()
+    text.add_int(digit)
+    spec places = places + [digit + '0']
+  }
+
+  proof places_spell_it(x.exact(), places, division)
   if division.remainder == 0 { return text }
 
   // The cycle ends when its first remainder comes back, so no others have to be remembered.
   first = division.remainder
+  spec var cycle: [u8] = []
   text.push('(')
   for _ in leading..max_places {
-    text.add_int(division.next_digit())
-    if division.remainder == first { return text + ")" }
+    invariant text == start + places + "(" + cycle and division.divisor == x.denominator
+    invariant divides_into(first, cycle, division)
+
+    digit = division.next_digit()
+    text.add_int(digit)
+    spec cycle = cycle + [digit + '0']
+    if division.remainder == first {
+      proof cycle_spells_it(x.exact(), places, cycle, division)
+      return text + ")"
+    }
   }
 
   none

@@ -70,6 +70,32 @@ pub proof fn meaning_of_whole(is_negative: Bool, whole: [u8]) {
   unfold pointed(whole)
 }
 
+// "-1.25"
+pub proof fn meaning_of_decimal(is_negative: Bool, whole: [u8], places: [u8]) {
+  require number(whole) is not none, are_digits(places)
+
+  claim meaning(sign_text(is_negative) + whole + "." + places)
+    == some(signed(is_negative, ending(whole, places)))
+
+  cut_at_first(whole, '.', places)
+  unfold pointed(whole + "." + places)
+  meaning_of_pointed(is_negative, whole + "." + places)
+}
+
+// "-0.1(6)"
+pub proof fn meaning_of_cycle(is_negative: Bool, whole: [u8], places: [u8], cycle: [u8]) {
+  require number(whole) is not none, are_digits(places), number(cycle) is not none
+
+  claim meaning(sign_text(is_negative) + whole + "." + places + "(" + cycle + ")")
+    == some(signed(is_negative, with_cycle(ending(whole, places), cycle)))
+
+  after_point = places + "(" + cycle + ")"
+  cut_at_first(whole, '.', after_point)
+  cut_at_first(places, '(', cycle + ")")
+  unfold pointed(whole + "." + after_point)
+  meaning_of_pointed(is_negative, whole + "." + after_point)
+}
+
 proof fn meaning_of_pointed(is_negative: Bool, rest: [u8]) {
   require is_bare(rest), every c in rest { c is '0'..='9' | '.' | '(' | ')' }
 
