@@ -10,7 +10,7 @@ part whole
 import ./core/exact { Exact, lowest_terms }
 import ./core/factors { are_coprime }
 import ./core/floats
-import ./core/notation { meaning, spells }
+import ./core/notation { is_fixed, meaning, spells }
 import ./core/printing
 import ./core/ratio { Ratio }
 import ./core/reading
@@ -355,6 +355,10 @@ pub fn Fraction.to_decimal(self, max_places: Size) -> Text fails Problem {
 
 // Returns a decimal that's rounded to this many places. One that rounds to 0 has no minus sign.
 pub fn Fraction.to_fixed(self, places: Size, rule: Round) -> Text {
+  spec units = rounded(@exact().numerator * pow10(places), @exact().denominator, rule)
+
+  claim is_fixed(result, units, places)
+
   printing.fixed(@ratio(), places, rule)
 }
 

@@ -104,3 +104,12 @@ pub spec fn sign_text(is_negative: Bool) -> [u8] {
 pub spec fn signed(is_negative: Bool, size: Exact) -> Exact {
   if is_negative { size.negated() } else { size }
 }
+
+// Whether the text is so many units of its last place, with just this many digits after the point.
+pub spec fn is_fixed(text: [u8], units: Int, places: Int) -> Bool {
+  after_point = text.cut('.').1 else []
+  meaning(text) == some(Exact { numerator: units, denominator: pow10(places) })
+    and are_digits(after_point)
+    and after_point.size == places
+    and text.starts_with("-") == (units < 0)
+}

@@ -6,7 +6,7 @@ import ./exact { Exact }
 import ./factors { magnitude }
 import ./notation { are_digits, spells }
 import ./ratio { Ratio, Wide }
-import ./rounding
+import ./rounding { rounded }
 
 type Digit = u8 where it <= 9
 
@@ -87,24 +87,52 @@ fn places_before_cycle(denominator: Wide) -> Int {
 }
 
 pub fn fixed(x: Ratio, places: Size, rule: Round) -> Text {
+  spec units = rounded(x.numerator * pow10(places), x.denominator, rule)
+
+  claim notation.is_fixed(result, units, places)
+
   var division = LongDivision(x), digits = List<Digit>()
-  for _ in 0..places { digits.push(division.next_digit()) }
+  for done in 0..places {
+    invariant digits.size == done and division.divisor == x.denominator
+    invariant divides_into(magnitude(x.numerator) % x.denominator, as_text(digits), division)
+
+    digits.push(division.next_digit())
+  }
 
   is_odd = if digits.last() is some(last) { last % 2 == 1 } else { whole_part(x) % 2 == 1 }
   is_away = rounding.goes_away(rule, x.numerator < 0, is_odd, division.remainder, x.denominator)
+  proof last_place_rounds(x.exact(), digits, division, rule, is_odd)
   has_carry = is_away and add_one(edit digits)
   whole = whole_part(x) + i128(has_carry)
+  prove magnitude(units) == whole * pow10(places) + value_of_digits(as_text(digits), 10)
 
   is_zero = whole == 0 and digits.all(digit => digit == 0)
+  proof only_zeros_make_zero(digits)
+  prove is_zero == (units == 0)
   var text = "{if is_zero { "" } else { minus(x) }}{whole}"
   if places > 0 { text.push('.') }
-  for digit in digits { text.add_int(digit) }
+  spec start = text
+  for at, digit in digits {
+    invariant text == start + as_text(digits[..at])
+
+    text.add_int(digit)
+  }
+
+  proof notation.parts_make_fixed(units, whole, as_text(digits))
   text
 }
 
 // Adds one in the last place, and returns true if that carries out of the first.
 fn add_one(edit digits: [Digit]) -> Bool {
+  spec next = value_of_digits(as_text(old digits), 10) + 1
+
+  claim value_of_digits(as_text(digits), 10)
+    == if result { next - pow10(digits.size) } else { next }
+
   for at in reverse 0..digits.size {
+    invariant value_of_digits(as_text(digits), 10) + pow10(digits.size - at) == next
+
+    proof one_digit_changes(digits, at, (digits[at] + 1) % 10)
     digits[at] = (digits[at] + 1) % 10
     if digits[at] != 0 { return false }
   }

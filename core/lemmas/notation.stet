@@ -82,6 +82,25 @@ pub proof fn meaning_of_decimal(is_negative: Bool, whole: [u8], places: [u8]) {
   meaning_of_pointed(is_negative, whole + "." + places)
 }
 
+pub proof fn parts_make_fixed(units: Int, whole: Int, places: [u8]) {
+  spec start = sign_text(units < 0) + decimal(whole)
+
+  require whole >= 0, are_digits(places)
+  require max(units, -units) == whole * pow10(places.size) + value_of_digits(places, 10)
+
+  claim is_fixed(if places.size > 0 { start + "." + places } else { start }, units, places.size)
+
+  prints_as_digits(whole)
+  digits_join(decimal(whole), places)
+  prove not start.has('.')
+  if places.size > 0 {
+    meaning_of_decimal(units < 0, decimal(whole), places)
+    cut_at_first(start, '.', places)
+  } else {
+    meaning_of_whole(units < 0, decimal(whole))
+  }
+}
+
 // "-0.1(6)"
 pub proof fn meaning_of_cycle(is_negative: Bool, whole: [u8], places: [u8], cycle: [u8]) {
   require number(whole) is not none, are_digits(places), number(cycle) is not none

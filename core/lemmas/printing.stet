@@ -51,3 +51,62 @@ proof fn cycle_spells_it(x: Exact, places: [u8], cycle: [u8], division: LongDivi
   size = notation.with_cycle(notation.ending(whole_digits(x), places), cycle)
   prove magnitude(x.numerator) * size.denominator == size.numerator * x.denominator
 }
+
+spec fn as_text(digits: [Digit]) -> [u8] {
+  claim result.size == digits.size and are_digits(result)
+
+  digits.map(digit => u8(digit + '0'))
+}
+
+proof fn one_digit_changes(digits: [Digit], at: Int, digit: Digit) {
+  require 0 <= at < digits.size
+
+  claim value_of_digits(as_text(digits.with_item_at(at, digit)), 10)
+    == value_of_digits(as_text(digits), 10) + (digit - digits[at]) * pow10(digits.size - at - 1)
+
+  (before, after) = (as_text(digits), as_text(digits.with_item_at(at, digit)))
+  prove after[..at] == before[..at] and after[at + 1..] == before[at + 1..]
+  notation.digits_join(before[..at + 1], before[at + 1..])
+  notation.digits_join(after[..at + 1], after[at + 1..])
+  prove value_of_digits(after[..at + 1], 10)
+    == value_of_digits(before[..at + 1], 10) + digit - digits[at]
+}
+
+proof fn only_zeros_make_zero(digits: [Digit]) {
+  decreases digits.size
+
+  claim (value_of_digits(as_text(digits), 10) == 0) == every digit in digits { digit == 0 }
+
+  if digits.size > 0 {
+    only_zeros_make_zero(digits[..digits.size - 1])
+    prove as_text(digits)[..digits.size - 1] == as_text(digits[..digits.size - 1])
+  }
+}
+
+// The digits so far are x in units of the last place, rounded toward 0, and they end in the digit
+// that says whether that's odd.
+proof fn last_place_rounds(
+  x: Exact,
+  digits: [Digit],
+  division: LongDivision,
+  rule: Round,
+  is_odd: Bool,
+) {
+  spec whole = magnitude(x.numerator) / x.denominator
+  spec toward_zero = whole * pow10(digits.size) + value_of_digits(as_text(digits), 10)
+  spec is_away =
+    rounding.goes_away(rule, x.numerator < 0, is_odd, division.remainder, division.divisor)
+  spec size = if is_away { toward_zero + 1 } else { toward_zero }
+
+  require division.divisor == x.denominator
+  require divides_into(magnitude(x.numerator) % x.denominator, as_text(digits), division)
+  require is_odd == if digits.last() is some(last) { last % 2 == 1 } else { whole % 2 == 1 }
+
+  claim rounded(x.numerator * pow10(digits.size), x.denominator, rule)
+    == if x.numerator < 0 { -size } else { size }
+
+  scaled = x.numerator * pow10(digits.size)
+  prove magnitude(scaled) == magnitude(x.numerator) * pow10(digits.size)
+  division_is_unique(magnitude(scaled), x.denominator, toward_zero, division.remainder)
+  prove is_odd == (toward_zero % 2 == 1)
+}
