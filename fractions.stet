@@ -107,7 +107,13 @@ pub fn Fraction.convert<T, U: Whole>(self) -> Fraction<U> fails Problem {
 }
 
 // Returns -1, 0 or 1, as the fraction is negative, zero or positive.
-pub fn Fraction.sign(self) -> Int { Int(@numerator.wide().sign()) }
+pub fn Fraction.sign(self) -> Int {
+  spec zero = Exact { numerator: 0, denominator: 1 }
+
+  claim result == if @exact().is_below(zero) { -1 } else if zero.is_below(@exact()) { 1 } else { 0 }
+
+  Int(@numerator.wide().sign())
+}
 
 // Returns -1, 0 or 1, as this fraction is less than, equal to or greater than the other.
 pub fn Fraction.compare(self, other: Fraction<T>) -> Int {
@@ -272,7 +278,13 @@ pub fn Fraction.simplest_between(self, other: Fraction<T>, ends: Ends = :exclude
     }
   }
 
-  claim if has_ends { succeeds }
+  claim if has_ends {
+    succeeds
+  } else if a.has_value(b.numerator, b.denominator) {
+    fails :nothing_between
+  } else {
+    succeeds or fails :overflow
+  }
 
   order = @compare(other)
   if order == 0 and ends == :excluded { fail :nothing_between }
