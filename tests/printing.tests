@@ -27,11 +27,11 @@ test "max_places counts the digits after the point" {
 }
 
 // Long division as it's taught, which looks for a remainder that it has seen before.
-fn by_hand(numerator: Int, denominator: Int) -> Text {
-  var seen = List<Int>(), digits = "", remainder = numerator % denominator
+fn by_hand(numerator: i128, denominator: i128) -> Text {
+  var seen = List<i128>(), digits = "", remainder = numerator % denominator
   while remainder != 0 and not seen.has(remainder) {
     seen.push(remainder)
-    digits.add_int(remainder * 10 / denominator)
+    digits.add("{remainder * 10 / denominator}")
     remainder = remainder * 10 % denominator
   }
 
@@ -43,6 +43,28 @@ test "every u8 fraction prints as it would by hand" {
   for n in 0..=255 {
     for d in 1..=255 {
       expect Fraction(u8(n), u8(d)).to_decimal(255) == by_hand(n, d)
+    }
+  }
+}
+
+// The decimal is given when it has just enough room or plenty, and refused with one place less.
+fn check_room(numerator: u64, denominator: u64) {
+  fraction = Fraction(numerator, denominator)
+  expected = by_hand(numerator, denominator)
+  places = (expected.cut('.').1 else "").bytes.count(c => c.is_digit())
+  expect fraction.to_decimal(places) == expected
+  expect fraction.to_decimal(1 << 56) == expected
+  if places > 0 {
+    expect fraction.to_decimal(places - 1) fails :too_many_places
+  }
+}
+
+test "a decimal is as short as it can be, for every count of 2s and 5s in its denominator" {
+  (numerator, rest) = (each(1, u64.max_value() - 58), each(1, 3, 7, 97, 999_999_999))
+  for twos in 0..64 {
+    for fives in 0..28 {
+      denominator = u64.of((i128(1) << twos) * Int(5).pow(fives)) else continue
+      check_room(numerator, denominator.checked_mul(u64(rest)) else continue)
     }
   }
 }

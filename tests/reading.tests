@@ -33,6 +33,7 @@ test parsed {
   "2e-19"                      => "1/5000000000000000000"
   "0.33333333333333333333"     => "overflow"
   "1e999999999"                => "overflow"
+  "1e9999999999999999999"      => "overflow"
   "1e-99999999999999999999999" => "overflow"
   "0e99999999999999999999999"  => "0/1"
 }
@@ -95,6 +96,7 @@ fn check_round_trips<T: Whole>(numbers: [T]) {
   for fraction in model.fractions_of(numbers) {
     expect Fraction<T>.parse("{fraction}") == fraction
     expect Fraction<T>.parse(fraction.to_mixed()) == fraction
+    expect json.decode<Fraction<T>>(json.encode(fraction)) == fraction
     decimal = fraction.to_decimal(2000) catch :too_many_places { continue }
     expect Fraction<T>.parse(decimal) == fraction
   }
