@@ -139,8 +139,6 @@ pub proof fn only_one_is_closest(found: Exact, target: Exact, limit: Int) {
     if other.is_closest(target, limit) {
       prove found.is_as_good_as(other, target) and other.is_as_good_as(found, target)
       prove found.is_as_good_as(Exact { numerator: 0, denominator: 1 }, target)
-      prove found.denominator == other.denominator
-      prove magnitude(found.numerator) == magnitude(other.numerator)
     }
   }
 }

@@ -62,9 +62,7 @@ fn value_of(x: F64) -> Value {
       subnormal_is_tiny(x)
     } else {
       prove mantissa == x.bits() % (1 << 52) + (1 << 52)
-      prove (mantissa >> zeros) * (1 << zeros) == mantissa
       prove (mantissa >> zeros) % 2 == 1
-      prove exact_value(x) == times_two_to(odd * (1 << zeros), exponent - zeros)
       zeros_move_to_exponent(odd, zeros, exponent)
       sort_by_exponent(exact_value(x), odd, exponent)
     }
@@ -108,17 +106,15 @@ pub fn closest(x: F64, limit: Wide) -> Ratio? {
         value,
         limit,
       )
+
+      // Since only one fraction is the closest, the one that's found is the only answer.
       proof exact.only_one_is_closest(found.exact(), value, limit)
       found
     }
-    :huge => {
-      proof closest_to_huge_is_huge(value, limit)
-      none
-    }
+    :huge => none  // 2^64 is closer than any fraction whose numerator is smaller.
     :tiny => {
       // The next closest, 1/limit, is more than 2^-64 from 0.
       proof zero_is_closest(value, limit)
-      proof exact.only_one_is_closest(lowest_terms(0, 1), value, limit)
       ratio.reduce(0, 1)
     }
   }

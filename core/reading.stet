@@ -26,7 +26,6 @@ pub fn read(text: Str) -> Ratio fails Problem {
     fails :malformed
   }
 
-  proof unfold notation.meaning(text)
   (is_negative, unsigned) = split_sign(text.trim())
   (before, after) = unsigned.cut('/')
   written = if after is some(bottom) { read_slashed(before, bottom) } else { read_decimal(before) }
@@ -61,7 +60,6 @@ fn read_slashed(before: Str, after: Str) -> Written fails Problem {
     fails :malformed
   }
 
-  proof unfold notation.slashed(before, after)
   bottom = read_digits(after.trim())
   (first, second) = before.trim_end().cut(' ')
   part_text = second else return Written { top: read_digits(first), bottom }
@@ -81,7 +79,6 @@ fn read_decimal(text: Str) -> Written fails Problem {
     fails :malformed
   }
 
-  proof unfold notation.scientific(text)
   (mantissa, exponent) = if text.has('E') { text.cut('E') } else { text.cut('e') }
   var written = read_mantissa(mantissa)
   if exponent is some(power) { shift_point(edit written, power, mantissa.size) }
@@ -98,7 +95,6 @@ fn read_mantissa(text: Str) -> Written fails Problem {
 
   claim if succeeds { has_few_digits(result.exact(), text.size) }
 
-  proof unfold notation.pointed(text)
   (whole, after_point) = text.cut('.')
   (places, in_parentheses) = (after_point else "").cut('(')
   if whole.is_empty() and places.is_empty() and in_parentheses is none { fail :malformed }

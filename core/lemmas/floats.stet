@@ -7,20 +7,7 @@ proof fn subnormal_is_tiny(x: F64) {
 
   claim Value.tiny.describes(exact_value(x))
 
-  unfold exact_value(x)
-  prove x.bits() / (1 << 52) % (1 << 11) == 0
   prove x.bits() % (1 << 52) != 0
-  value = exact_value(x)
-  prove value == times_two_to(value.numerator, -1074)
-  smallest_exponent_is_tiny(value.numerator, -1074)
-}
-
-proof fn smallest_exponent_is_tiny(n: Int, exponent: Int) {
-  require 0 < magnitude(n) < 1 << 53, exponent < -120
-
-  claim Value.tiny.describes(times_two_to(n, exponent))
-
-  shift_of_sum(121, -exponent - 121)
 }
 
 proof fn zeros_move_to_exponent(odd: Int, zeros: Int, exponent: Int) {
@@ -31,13 +18,7 @@ proof fn zeros_move_to_exponent(odd: Int, zeros: Int, exponent: Int) {
   claim times_two_to(odd * (1 << zeros), exponent - zeros)
     .has_value(moved.numerator, moved.denominator)
 
-  if exponent < 0 {
-    shift_of_sum(zeros, -exponent)
-  } else if exponent < zeros {
-    shift_of_sum(exponent, zeros - exponent)
-  } else {
-    shift_of_sum(zeros, exponent - zeros)
-  }
+  if 0 <= exponent < zeros { shift_of_sum(exponent, zeros - exponent) }
 }
 
 proof fn sort_by_exponent(x: Exact, odd: Int, exponent: Int) {
@@ -58,9 +39,8 @@ proof fn sort_by_exponent(x: Exact, odd: Int, exponent: Int) {
       product_grows(magnitude(x.numerator), 1 << 121, magnitude(x.numerator), plain.denominator)
       product_grows(magnitude(odd), x.denominator, (1 << 53) - 1, x.denominator)
     }
-  } else {
-    factors.coprime_by_sum(plain.numerator, 1, 0, 1)
-    if exponent >= 64 { shift_of_sum(64, exponent - 64) }
+  } else if exponent >= 64 {
+    shift_of_sum(64, exponent - 64)
   }
 }
 
@@ -70,12 +50,10 @@ proof fn odd_is_coprime(odd: Int, count: Int) {
 
   claim are_coprime(odd, 1 << count)
 
-  if count == 0 {
-    factors.coprime_by_sum(odd, 1, 0, 1)
-  } else {
+  if count > 0 {
     odd_is_coprime(odd, count - 1)
-    shift_of_sum(1, count - 1)
-    factors.factors_are_coprime(odd, 1 << (count - 1), odd, 1, 1 << (count - 1), 1)
+
+    // An odd number shares nothing with one more 2.
     factors.coprime_by_sum(2, odd, (1 - odd) / 2, 1)
     factors.product_is_coprime(2, 1 << (count - 1), odd)
   }
@@ -95,9 +73,6 @@ proof fn lowest_terms_of_value(value: Value, x: Exact) {
   exact.lowest_terms_are_right(x.numerator, x.denominator)
   if value is :terms(numerator, denominator) {
     exact.found_lowest_terms(Exact { numerator, denominator }, x.numerator, x.denominator)
-    exact.found_lowest_terms(Exact { numerator, denominator }, numerator, denominator)
-  } else {
-    prove magnitude(lowest.numerator) * x.denominator == magnitude(x.numerator) * lowest.denominator
   }
 }
 
@@ -108,30 +83,6 @@ proof fn zero_is_closest(x: Exact, limit: Int) {
 
   zero = Exact { numerator: 0, denominator: 1 }
   exact.found_lowest_terms(zero, 0, 1)
-  prove every other: Exact {
-    if 0 < other.denominator <= limit { zero.is_as_good_as(other, x) }
-  } by {
-    if 0 < other.denominator <= limit and other.numerator != 0 {
-      product_grows(magnitude(x.numerator), other.denominator, magnitude(x.numerator), 1 << 64)
-      prove magnitude(other.numerator * x.denominator) >= x.denominator
-      prove zero.is_closer(other, x)
-    }
-  }
-}
-
-// 2^64 is closer than any fraction whose numerator is smaller.
-proof fn closest_to_huge_is_huge(x: Exact, limit: Int) {
-  require x.denominator > 0, Value.huge.describes(x)
-
-  claim every best: Exact {
-    if best.is_closest(x, limit) { not ratio.is_wide(best) }
-  } by {
-    if best.is_closest(x, limit) and ratio.is_wide(best) {
-      edge = Exact { numerator: if x.numerator < 0 { -(1 << 64) } else { 1 << 64 }, denominator: 1 }
-      prove best.is_as_good_as(edge, x)
-      prove edge.is_closer(best, x)
-    }
-  }
 }
 
 proof fn same_value_has_same_closest(found: Exact, x: Exact, same: Exact, limit: Int) {
@@ -143,10 +94,7 @@ proof fn same_value_has_same_closest(found: Exact, x: Exact, same: Exact, limit:
   prove every other: Exact {
     if 0 < other.denominator <= limit { found.is_as_good_as(other, same) }
   } by {
-    if 0 < other.denominator <= limit {
-      same_value_has_same_closer(found, other, x, same)
-      same_value_has_same_closer(other, found, x, same)
-    }
+    if 0 < other.denominator <= limit { same_value_has_same_closer(found, other, x, same) }
   }
 }
 
@@ -156,7 +104,7 @@ proof fn same_value_has_same_closer(a: Exact, b: Exact, x: Exact, same: Exact) {
   claim a.is_closer(b, x) == a.is_closer(b, same)
 
   errors_scale(a, x, same)
-  errors_scale(b, x, same)
+  errors_scale(b, x, same)  // Both errors grow by the same factor.
   prove (error(a, x) * b.denominator - error(b, x) * a.denominator) * same.denominator
     == (error(a, same) * b.denominator - error(b, same) * a.denominator) * x.denominator
 }

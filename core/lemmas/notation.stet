@@ -24,8 +24,6 @@ pub proof fn prints_as_digits(n: Int) {
   require n >= 0
 
   claim number(decimal(n)) == some(n)
-
-  decimal_back(n)
 }
 
 proof fn cut_at_first(before: [u8], c: u8, after: [u8]) {
@@ -34,9 +32,6 @@ proof fn cut_at_first(before: [u8], c: u8, after: [u8]) {
   require not before.has(c)
 
   claim text.cut(c).0 == before and text.cut(c).1 == some(after)
-
-  prove text[before.size] == c
-  prove text.find_or_end(c) == before.size
 }
 
 // It starts with a digit, and doesn't end with whitespace.
@@ -56,8 +51,6 @@ proof fn sign_comes_off(is_negative: Bool, rest: [u8]) {
   require is_bare(rest)
 
   claim split_sign(text.trim()).0 == is_negative and split_sign(text.trim()).1 == rest
-
-  nothing_to_trim(text)
 }
 
 // "-12"
@@ -67,7 +60,6 @@ pub proof fn meaning_of_whole(is_negative: Bool, whole: [u8]) {
   claim meaning(sign_text(is_negative) + whole) == some(signed(is_negative, ending(whole, [])))
 
   meaning_of_pointed(is_negative, whole)
-  unfold pointed(whole)
 }
 
 // "-1.25"
@@ -78,7 +70,6 @@ pub proof fn meaning_of_decimal(is_negative: Bool, whole: [u8], places: [u8]) {
     == some(signed(is_negative, ending(whole, places)))
 
   cut_at_first(whole, '.', places)
-  unfold pointed(whole + "." + places)
   meaning_of_pointed(is_negative, whole + "." + places)
 }
 
@@ -90,12 +81,9 @@ pub proof fn parts_make_fixed(units: Int, whole: Int, places: [u8]) {
 
   claim is_fixed(if places.size > 0 { start + "." + places } else { start }, units, places.size)
 
-  prints_as_digits(whole)
   digits_join(decimal(whole), places)
-  prove not start.has('.')
   if places.size > 0 {
     meaning_of_decimal(units < 0, decimal(whole), places)
-    cut_at_first(start, '.', places)
   } else {
     meaning_of_whole(units < 0, decimal(whole))
   }
@@ -111,7 +99,6 @@ pub proof fn meaning_of_cycle(is_negative: Bool, whole: [u8], places: [u8], cycl
   after_point = places + "(" + cycle + ")"
   cut_at_first(whole, '.', after_point)
   cut_at_first(places, '(', cycle + ")")
-  unfold pointed(whole + "." + after_point)
   meaning_of_pointed(is_negative, whole + "." + after_point)
 }
 
@@ -121,10 +108,6 @@ proof fn meaning_of_pointed(is_negative: Bool, rest: [u8]) {
   claim if pointed(rest) is some(x) {
     meaning(sign_text(is_negative) + rest) == some(signed(is_negative, x))
   }
-
-  sign_comes_off(is_negative, rest)
-  unfold meaning(sign_text(is_negative) + rest)
-  unfold scientific(rest)
 }
 
 // "-3/4"
@@ -135,10 +118,8 @@ proof fn meaning_of_fraction(is_negative: Bool, top: Int, bottom: Int) {
     == some(signed(is_negative, Exact { numerator: top, denominator: bottom }))
 
   prints_as_digits(top)
-  prints_as_digits(bottom)
   nothing_to_trim(decimal(top))
   nothing_to_trim(decimal(bottom))
-  unfold slashed(decimal(top), decimal(bottom))
   meaning_of_slashed(is_negative, decimal(top), decimal(bottom))
 }
 
@@ -149,7 +130,6 @@ pub proof fn terms_spell_it(x: Exact) {
   claim if x.denominator == 1 { spells(signed_decimal(x.numerator), x) }
 
   size = max(x.numerator, -x.numerator)
-  prints_as_digits(size)
   meaning_of_whole(x.numerator < 0, decimal(size))
   meaning_of_fraction(x.numerator < 0, size, x.denominator)
 }
@@ -164,13 +144,10 @@ pub proof fn meaning_of_mixed(is_negative: Bool, whole: Int, part: Int, bottom: 
 
   before = decimal(whole) + " " + decimal(part)
   prints_as_digits(whole)
-  prints_as_digits(part)
-  prints_as_digits(bottom)
   nothing_to_trim(before)
   nothing_to_trim(decimal(part))
   nothing_to_trim(decimal(bottom))
   cut_at_first(decimal(whole), ' ', decimal(part))
-  unfold slashed(before, decimal(bottom))
   meaning_of_slashed(is_negative, before, decimal(bottom))
 }
 
@@ -182,6 +159,4 @@ proof fn meaning_of_slashed(is_negative: Bool, before: [u8], after: [u8]) {
   claim if slashed(before, after) is some(x) { meaning(text) == some(signed(is_negative, x)) }
 
   sign_comes_off(is_negative, before + "/" + after)
-  cut_at_first(before, '/', after)
-  unfold meaning(text)
 }

@@ -32,7 +32,6 @@ proof fn places_spell_it(x: Exact, places: [u8], division: LongDivision) {
     == so_far.numerator * x.denominator + division.remainder
   claim if division.remainder == 0 { spells(up_to_point(x) + places, x) }
 
-  notation.prints_as_digits(magnitude(x.numerator) / x.denominator)
   notation.digits_join(whole_digits(x), places)
   notation.meaning_of_decimal(x.numerator < 0, whole_digits(x), places)
 }
@@ -45,9 +44,7 @@ proof fn cycle_spells_it(x: Exact, places: [u8], cycle: [u8], division: LongDivi
   claim spells(up_to_point(x) + places + "(" + cycle + ")", x)
 
   places_spell_it(x, places, division)
-  notation.prints_as_digits(magnitude(x.numerator) / x.denominator)
   notation.meaning_of_cycle(x.numerator < 0, whole_digits(x), places, cycle)
-  prove pow10(cycle.size) >= 10
   size = notation.with_cycle(notation.ending(whole_digits(x), places), cycle)
   prove magnitude(x.numerator) * size.denominator == size.numerator * x.denominator
 }
@@ -77,10 +74,7 @@ proof fn only_zeros_make_zero(digits: [Digit]) {
 
   claim (value_of_digits(as_text(digits), 10) == 0) == every digit in digits { digit == 0 }
 
-  if digits.size > 0 {
-    only_zeros_make_zero(digits[..digits.size - 1])
-    prove as_text(digits)[..digits.size - 1] == as_text(digits[..digits.size - 1])
-  }
+  if digits.size > 0 { only_zeros_make_zero(digits[..digits.size - 1]) }
 }
 
 // The digits so far are x in units of the last place, rounded toward 0, and they end in the digit
@@ -106,7 +100,5 @@ proof fn last_place_rounds(
     == if x.numerator < 0 { -size } else { size }
 
   scaled = x.numerator * pow10(digits.size)
-  prove magnitude(scaled) == magnitude(x.numerator) * pow10(digits.size)
   division_is_unique(magnitude(scaled), x.denominator, toward_zero, division.remainder)
-  prove is_odd == (toward_zero % 2 == 1)
 }

@@ -41,8 +41,6 @@ proof fn ending_has_few_digits(whole: [u8], places: [u8], count: Int) {
   claim has_few_digits(notation.ending(whole, places), count)
 
   notation.digits_are_below_a_power(whole + places)
-  pow10_grows(whole.size + places.size, count)
-  pow10_grows(places.size, count)
 }
 
 proof fn cycle_has_few_digits(whole: [u8], places: [u8], cycle: [u8], count: Int) {
@@ -53,24 +51,16 @@ proof fn cycle_has_few_digits(whole: [u8], places: [u8], cycle: [u8], count: Int
 
   claim has_few_digits(notation.with_cycle(notation.ending(whole, places), cycle), count)
 
-  x = notation.ending(whole, places)
   ending_has_few_digits(whole, places, before)
   notation.digits_are_below_a_power(whole + places)
-  notation.digits_are_below_a_power(cycle)
   pow10_of_sum(before, cycle.size)
   pow10_grows(before + cycle.size, count)
-  prove pow10(cycle.size) >= 10
-  product_grows(x.numerator + 1, pow10(cycle.size) - 1, pow10(before), pow10(cycle.size))
-  product_grows(x.denominator, pow10(cycle.size) - 1, pow10(before), pow10(cycle.size))
 }
 
 proof fn zero_is_zero(denominator: Int, scale: Int) {
   require denominator > 0, scale > 0
 
   claim lowest_terms(0, denominator * scale) == lowest_terms(0, denominator)
-
-  exact.lowest_terms_are_right(0, denominator)
-  exact.found_lowest_terms(lowest_terms(0, denominator), 0, denominator * scale)
 }
 
 proof fn far_point_overflows(x: Exact, count: Int, distance: Int) {
@@ -86,10 +76,10 @@ proof fn far_point_overflows(x: Exact, count: Int, distance: Int) {
   if distance <= count + 20 { return }
   pow10_of_sum(count, 20)
   pow10_grows(count + 20, distance)
-  prove pow10(20) > ratio.widest by { unfold pow10(20) 21 }
-  prove scale > ratio.widest * pow10(count)
+
+  // Whichever term is scaled, it's then at least 2^64 times the other.
   lopsided_terms_overflow(x.numerator * scale, x.denominator)
-  lopsided_terms_overflow(x.numerator, x.denominator * scale)
+  lopsided_terms_overflow(x.numerator, x.denominator * scale)  // The point moved left.
 }
 
 proof fn lopsided_terms_overflow(top: Int, bottom: Int) {
@@ -98,7 +88,6 @@ proof fn lopsided_terms_overflow(top: Int, bottom: Int) {
   claim not ratio.is_wide(lowest_terms(top, bottom))
 
   exact.lowest_terms_are_right(top, bottom)
-  prove lowest_terms(top, bottom).numerator > 0
 }
 
 spec fn terms(pair: (Wide, Wide)) -> Exact { Exact { numerator: pair.0, denominator: pair.1 } }
@@ -133,13 +122,10 @@ proof fn terms_only_grow(x: Exact, latest: Exact, earlier: Exact, dividend: Int,
   claim next.numerator <= lowest.numerator and next.denominator <= lowest.denominator
   claim quotient <= max(next.numerator, next.denominator)
 
-  unfold gcd(dividend, divisor)
-  unfold lowest_terms(x.numerator, x.denominator)
   common = gcd(dividend, divisor)
   factors.gcd_divides(dividend, divisor)
   factors.gcd_divides(x.numerator, x.denominator)
   prove rebuilds(x, next, latest, divisor, dividend % divisor)
-  prove common <= divisor
   product_grows(next.numerator, common, next.numerator, divisor)
   product_grows(next.denominator, common, next.denominator, divisor)
   prove next.numerator * common <= lowest.numerator * common
@@ -152,8 +138,6 @@ proof fn last_terms_are_lowest(x: Exact, latest: Exact, earlier: Exact, dividend
 
   claim latest.denominator > 0
   claim latest.reduced() == x.reduced()
-
-  prove latest.denominator > 0
 
   exact.lowest_terms_are_right(latest.numerator, latest.denominator)
   exact.found_lowest_terms(latest.reduced(), x.numerator, x.denominator)

@@ -87,7 +87,7 @@ proof fn right_moves_in(left: Exact, right: Exact, x: Exact, limit: Int, steps: 
   claim surround(left, next, x, limit) and next.denominator > right.denominator
   claim gap(x, next) == gap(x, right) - steps * gap(left, x) and gap(x, next) <= gap(x, right)
 
-  prove steps * gap(left, x) <= gap(x, right) - 1
+  prove steps * gap(left, x) <= gap(x, right) - 1  // It stops short of x.
   made_of_neighbors(left, next, x)
 }
 
@@ -105,41 +105,10 @@ proof fn a_neighbor_is_as_good(left: Exact, right: Exact, x: Exact, limit: Int, 
   prove gap(x, other) * right.denominator
     == gap(x, right) * other.denominator - gap(other, right) * x.denominator
   if gap(left, other) == 0 {
-    prove gap(other, right) >= 1
     prove left.wins_tie(other)
-    prove not other.is_closer(left, x)
-  } else if gap(left, other) < 0 or gap(left, x) == 0 {
-    prove left.is_closer(other, x)
-  } else if gap(other, right) == 0 {
+  } else if gap(left, x) > 0 and gap(other, right) == 0 {
     prove right.wins_tie(other)
-    prove not other.is_closer(right, x)
-  } else {
-    prove gap(other, right) < 0
-    prove right.is_closer(other, x)
   }
-}
-
-proof fn as_good_is_transitive(a: Exact, b: Exact, c: Exact, x: Exact) {
-  require a.denominator > 0, b.denominator > 0, c.denominator > 0
-
-  claim if a.is_as_good_as(b, x) and b.is_as_good_as(c, x) { a.is_as_good_as(c, x) }
-
-  order_is_transitive(distance(a, x), distance(b, x), distance(c, x))
-}
-
-// How far a is from x, times x's denominator.
-spec fn distance(a: Exact, x: Exact) -> Exact {
-  Exact { numerator: factors.magnitude(gap(x, a)), denominator: a.denominator }
-}
-
-proof fn order_is_transitive(a: Exact, b: Exact, c: Exact) {
-  require a.denominator > 0, b.denominator > 0, c.denominator > 0
-
-  claim if gap(a, b) >= 0 and gap(b, c) >= 0 {
-    gap(a, c) >= 0 and (gap(a, c) == 0) == (gap(a, b) == 0 and gap(b, c) == 0)
-  }
-
-  prove gap(a, c) * b.denominator == gap(a, b) * c.denominator + gap(b, c) * a.denominator
 }
 
 proof fn nothing_is_better(left: Exact, right: Exact, x: Exact, limit: Int, best: Exact) {
@@ -152,11 +121,7 @@ proof fn nothing_is_better(left: Exact, right: Exact, x: Exact, limit: Int, best
   prove every other: Exact {
     if 0 < other.denominator <= limit { best.is_as_good_as(other, x) }
   } by {
-    if 0 < other.denominator <= limit {
-      a_neighbor_is_as_good(left, right, x, limit, other)
-      as_good_is_transitive(best, left, other, x)
-      as_good_is_transitive(best, right, other, x)
-    }
+    if 0 < other.denominator <= limit { a_neighbor_is_as_good(left, right, x, limit, other) }
   }
 }
 
