@@ -18,6 +18,9 @@
 - A negative answer over an unsigned type is an `:overflow`.
 - Of two approximations that are equally close, the one with the smaller denominator wins, and then the one nearer to 0.
 - If the closest fraction to a float has a numerator that doesn't fit, the call fails. It doesn't settle for the next best.
+- A float that's very near 0 has 0 as its closest fraction, even if it's negative and the type is unsigned.
+- Zero becomes the float 0.0, and never -0.0.
 - A repeating decimal is printed with its shortest cycle, starting as early as it can, and never with a cycle of 9s or 0s. Those are still read.
 - A decimal that rounds to zero has no minus sign.
 - Text may have whitespace around it and around its slash, and a sign only at its start or in an exponent. In a mixed number the part has to be less than 1, and the sign covers both: "-1 1/2" is -3/2.
+- A mixed number's whole is followed by a space, and then by any more whitespace. So "1  1/2" is read, but a tab alone doesn't separate the two.

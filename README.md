@@ -45,18 +45,29 @@ A rule is `:floor`, `:ceiling`, `:down` (toward 0), `:up` (away from 0), `:half_
 A decimal's cycle can be nearly as long as the denominator is large, which is why `to_decimal` asks for a limit. `parse` needs none, and reads a million digits in about a tenth of a second.
 
 ## What's proved
-These hold for all eight integer types, and for every input.
+These hold for all eight integer types, and for every input, so long as the call doesn't run out of memory.
 - Every fraction is in lowest terms, so equal fractions have the same numerator and the same positive denominator.
-- Comparison gives the right answer, and never overflows.
+- Comparison and `sign` give the right answer, and never overflow.
 - Making a fraction from integers, converting it to another integer type and arithmetic all give the exact answer. They fail only for a division by zero, or when the answer's lowest terms don't fit the type.
 - `round`, `round_to` and `scale` follow the rule that you name, and overflow only if the rounded answer doesn't fit.
-- `closest` keeps to the denominator limit, and no fraction within the limit is closer. It never overflows.
+- `to_fixed` follows the rule too. It prints exactly the places that you ask for, and a minus sign only if the rounded number is below 0.
+- `closest` keeps to the denominator limit, and no fraction within the limit is closer. A tie goes to the smaller denominator, and then toward 0. It never overflows.
+- `closest_to_float` does the same for any finite float, however large or small, and overflows only if that closest fraction doesn't fit. `from_float` gives a finite float's exact value, and overflows only if that doesn't fit.
 - `simplest_between` gives a fraction that's between the two, and no other there has a smaller denominator or a numerator nearer to 0. It fails only if no fraction of the type is between them.
+- `parse` gives exactly the number that's written. It fails only if the text isn't a number, divides by zero or has lowest terms that don't fit, and it says which.
+- Whatever `"{x}"`, `to_mixed` or `to_decimal` prints, `parse` reads back as the same fraction.
 - Every call ends, and none panics.
 
-## What's only tested
-- Reading and printing text, including the digits of repeating and rounded decimals, and that what's printed exactly reads back the same.
-- Finding a float's exact value, and the float nearest to a fraction. `closest_to_float` uses the proved search, but the value that it's given is only tested, as is its shortcut for very large and very small floats.
-- Which of two equally close fractions `closest` chooses.
+## Where the proofs stop
+- **Memory and time.** Running out of memory stops the program, and no proof rules that out, or says how long a call takes. `to_fixed` needs about two bytes for each place, so it stops the program if you ask for 2^56 - 1 of them. `to_decimal` needs about one for each place up to `max_places`, even if it then fails, and what `parse` needs grows with the text. If `places`, `max_places` or the text comes from outside, limit it first.
+- **What a text or a float means.** The proofs take that from `meaning` in core/notation.stet, and from `exact_value` in core/floats.stet, which follows IEEE 754. That those say the right thing is tested, against a separate reader on every short text, and against big integers at every exponent.
+- **Stet's libraries.** The proofs rely on the claims of `std` and `big`, which are proved separately.
 
-The tests compare with big integers, with long division by hand, and with trying every fraction.
+## What's only tested
+- That `to_decimal` prints the shortest decimal, and fails exactly when that has more than `max_places` places. The proof only covers the decimals that it does print.
+- Which of the texts for a value is printed, such as "1 1/2" and not "3/2" from `to_mixed`.
+- That `to_float` gives the nearest float, and 0.0 for 0.
+- That a fraction comes back the same through JSON.
+- The words of each `Problem`.
+
+The tests compare with big integers, with continued fractions, with long division by hand, and with trying every fraction.

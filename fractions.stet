@@ -366,6 +366,7 @@ pub fn Fraction.to_decimal(self, max_places: Size) -> Text fails Problem {
 }
 
 // Returns a decimal that's rounded to this many places. One that rounds to 0 has no minus sign.
+// Each place takes memory, so limit a number of places that comes from outside.
 pub fn Fraction.to_fixed(self, places: Size, rule: Round) -> Text {
   spec units = rounded(@exact().numerator * pow10(places), @exact().denominator, rule)
 
