@@ -79,6 +79,11 @@ test "anything else is refused" {
   expect Fraction<Int>.parse(text) fails :malformed
 }
 
+test "a numerator with a space in its thousands isn't taken for a mixed number" {
+  text = each("1 000/3", "1 024/768", "30 000/1001", "-48 000 / 441")
+  expect Fraction<Int>.parse(text) fails :malformed
+}
+
 test "only the lowest terms have to fit" {
   zeros = "0".repeat(200)
   half = Fraction<i8>(1, 2)
