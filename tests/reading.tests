@@ -84,6 +84,26 @@ test "a numerator with a space in its thousands isn't taken for a mixed number" 
   expect Fraction<Int>.parse(text) fails :malformed
 }
 
+// A numerator that's grouped in thousands is read at its value or refused. The only exception is a
+// text that's also just how a mixed number is written, as "1 500/769" is.
+fn check_grouped(numerator: Int, denominator: Int) {
+  text = "{numerator.with_commas().replace(",", " ")}/{denominator}"
+  read = Fraction<Int>.parse(text) catch :malformed { return }
+  if read == Fraction(numerator, denominator) { return }
+
+  (whole, part) = (numerator / 1000, numerator.abs() % 1000)
+  expect text == "{whole} {part}/{denominator}" and part < denominator
+}
+
+test "no last group of thousands is misread" {
+  (thousands, denominator) = (each(1, 30, 999, 1000), each(1, 3, 100, 768, 1001))
+  for rest in 0..1000 { check_grouped(thousands * 1000 + rest, denominator) }
+}
+
+test "no numerator that's grouped in thousands is misread" (numerator: i32, denominator: u16) {
+  if denominator > 0 { check_grouped(numerator, denominator) }
+}
+
 test "only the lowest terms have to fit" {
   zeros = "0".repeat(200)
   half = Fraction<i8>(1, 2)
