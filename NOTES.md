@@ -3,6 +3,7 @@
 ## Open questions
 - **Which integer types?** SPEC.md says "a chosen integer type". The choice here is i8, i16, i32, Int, u8, u16, u32 and u64. i128 is left out, since it's what holds the steps of a calculation.
 - **Does "between" include the two ends?** Here it doesn't, unless the caller asks for them.
+- **Is "1 500/769" a mixed number, or 1500/769 with a space in its thousands?** Here it's a mixed number, since `to_mixed` prints it. Someone who means 1500/769 gets another number, with no warning. The alternative is to read mixed numbers only by a call of their own, and have `parse` refuse them.
 
 ## Rules that must always hold
 1. Equal fractions have the same numerator and the same positive denominator.
@@ -22,5 +23,6 @@
 - Zero becomes the float 0.0, and never -0.0.
 - A repeating decimal is printed with its shortest cycle, starting as early as it can, and never with a cycle of 9s or 0s. Those are still read.
 - A decimal that rounds to zero has no minus sign.
-- Text may have whitespace around it and around its slash, and a sign only at its start or in an exponent. In a mixed number the part has to be less than 1, and the sign covers both: "-1 1/2" is -3/2.
+- Text may have whitespace around it and around its slash, and a sign only at its start or in an exponent. In a mixed number the sign covers both: "-1 1/2" is -3/2.
+- A mixed number's part has to be less than 1, and its numerator can't be three digits that start with 0. So "1 500/3" and "1 024/768", which look like thousands, are malformed.
 - A mixed number's whole is followed by a space, and then by any more whitespace. So "1  1/2" is read, but a tab alone doesn't separate the two.

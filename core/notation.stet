@@ -37,9 +37,12 @@ pub spec fn slashed(before: [u8], after: [u8]) -> Exact? {
   whole = try number(first)
   part_text = second else return Exact { numerator: whole, denominator: bottom }
   part = try number(part_text.trim())
-  if part >= bottom > 0 { return none }
+  if bottom > 0 and (part >= bottom or is_padded_to_thousands(part_text.trim())) { return none }
   Exact { numerator: whole * bottom + part, denominator: bottom }
 }
+
+// As the last digits of "1 024" are.
+spec fn is_padded_to_thousands(digits: [u8]) -> Bool { digits.size == 3 and digits[0] == '0' }
 
 const whitespace = ascii_set(" \t\n\r\u{c}")
 

@@ -64,9 +64,12 @@ fn read_slashed(before: Str, after: Str) -> Written fails Problem {
   (first, second) = before.trim_end().cut(' ')
   part_text = second else return Written { top: read_digits(first), bottom }
 
-  // The part has to be less than 1, or "1 500/3" could be a number with a space in its thousands.
-  part = read_digits(part_text.trim())
-  if part.compare(bottom) >= 0 and not bottom.is_zero() { fail :malformed }
+  // "1 500/3" and "1 024/768" are more likely to have a space in their thousands than to be mixed
+  // numbers. So the part has to be less than 1, and can't be padded to three digits.
+  digits = part_text.trim()
+  part = read_digits(digits)
+  is_padded = digits.size == 3 and digits.starts_with("0")
+  if (part.compare(bottom) >= 0 or is_padded) and not bottom.is_zero() { fail :malformed }
   Written { top: read_digits(first).mul(bottom).add(part), bottom }
 }
 

@@ -33,14 +33,15 @@ fn Scanner.number(edit self) -> Integer? { Integer.parse_decimal(@run_of(digits)
 fn Scanner.slashed(edit self) -> Model? {
   first = try @number()
   gap = @run_of(whitespace)
-  part = if gap.starts_with(" ") { @number() } else { none }
+  part_digits = if gap.starts_with(" ") { @run_of(digits) } else { "" }
   _ = @run_of(whitespace)
   if not @accept('/') { return none }
   _ = @run_of(whitespace)
   bottom = try @number()
 
-  top = part else return Model { top: first, bottom }
-  if not bottom.is_zero() and top.compare(bottom) >= 0 { return none }
+  top = Integer.parse_decimal(part_digits) else return Model { top: first, bottom }
+  is_thousands = part_digits.size == 3 and "{top}" != part_digits
+  if not bottom.is_zero() and (top.compare(bottom) >= 0 or is_thousands) { return none }
   Model { top: first, bottom: integer(1) }.add(Model { top, bottom })
 }
 

@@ -14,6 +14,9 @@ test parsed {
   "\t1 1 / 2\r\n"              => "3/2"
   "1 0/2"                      => "1/1"
   "0 99/100"                   => "99/100"
+  "12 05/100"                  => "241/20"
+  "1 0005/1000"                => "201/200"
+  "1 500/769"                  => "1269/769"
   "0.75"                       => "3/4"
   "-.5"                        => "-1/2"
   "5."                         => "5/1"
@@ -26,6 +29,7 @@ test parsed {
   "1.(3)e1"                    => "40/3"
   "1/0"                        => "division_by_zero"
   "1 1/0"                      => "division_by_zero"
+  "1 000/0"                    => "division_by_zero"
   "-9223372036854775808"       => "-9223372036854775808/1"
   "9223372036854775808"        => "overflow"
   "1e18"                       => "1000000000000000000/1"
