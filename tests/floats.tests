@@ -130,6 +130,22 @@ test "a fraction becomes the nearest float" {
   check_nearest_floats(model.edges_of_u64)
 }
 
+test "a fraction that's halfway between two floats becomes the even one" {
+  expect Fraction.whole((1 << 53) + 3).to_float() == 9_007_199_254_740_996.0
+  expect Fraction(-(1 << 53) - 3, 2).to_float() == -4_503_599_627_370_498.0
+  expect Fraction((1 << 54) - 1, 1 << 54).to_float() == 1.0
+}
+
+// An odd number of 54 bits is halfway between two floats, and stays so over any power of 2. A
+// factor in both terms makes room for the fractions just beside it.
+test "fractions at and beside any tie become the nearest float" (bits: u64, extra: u8, shift: u8) {
+  tie = Int(bits >> 10) | (1 << 53) | 1
+  factor = Int(extra) + 1
+  (top, bottom) = (tie * factor, factor << (shift % 55))
+  check_nearest_floats([top - 1, top, top + 1, bottom, -bottom])
+  check_nearest_floats([u64(top) * 4 - 1, u64(top) * 4, u64(top) * 4 + 1, u64(bottom) * 2])
+}
+
 test "zero becomes the float 0.0, and not -0.0" {
   expect Fraction(0, each(1, -1)).to_float().bits() == 0
   expect Fraction<Int>.from_float(-0.0).to_float().bits() == 0
