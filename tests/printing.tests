@@ -28,6 +28,8 @@ test "max_places counts the digits after the point" {
 
 // Long division as it's taught, which looks for a remainder that it has seen before.
 fn by_hand(numerator: i128, denominator: i128) -> Text {
+  if numerator < 0 { return "-{by_hand(-numerator, denominator)}" }
+
   var seen = List<i128>(), digits = "", remainder = numerator % denominator
   while remainder != 0 and not seen.has(remainder) {
     seen.push(remainder)
@@ -44,6 +46,12 @@ test "every u8 fraction prints as it would by hand" {
     for d in 1..=255 {
       expect Fraction(u8(n), u8(d)).to_decimal(255) == by_hand(n, d)
     }
+  }
+}
+
+test "every fraction of small negative numbers prints as it would by hand" {
+  for n in -300..0 {
+    for d in 1..=127 { expect Fraction(n, d).to_decimal(127) == by_hand(n, d) }
   }
 }
 
@@ -106,4 +114,32 @@ test "rounded decimals agree with big integers" {
 test "mixed numbers" {
   expect [6, -11, 3, -3, 8, 0].map(quarters => Fraction(quarters, 4).to_mixed())
     == ["1 1/2", "-2 3/4", "3/4", "-3/4", "2", "0"]
+}
+
+// Takes the whole part away with big integers, and writes what's left after it.
+fn check_spellings<T: Whole>(numbers: [T]) {
+  for fraction in model.fractions_of(numbers) {
+    x = model.of(fraction)
+    whole = x.top.div_rounded(x.bottom, :down) else never
+    part = x.top.sub(whole.mul(x.bottom)).abs()
+    if part.is_zero() {
+      expect ["{fraction}", fraction.to_mixed(), fraction.to_decimal(0)].all(t => t == "{whole}")
+    } else {
+      expect "{fraction}" == "{x.top}/{x.bottom}"
+      expect fraction.to_mixed()
+        == if whole.is_zero() { "{fraction}" } else { "{whole} {part}/{x.bottom}" }
+    }
+  }
+}
+
+test "whole numbers, fractions and mixed numbers are spelled plainly, at the ends of the ranges" {
+  check_spellings(model.edges_of_i8)
+  check_spellings(model.edges_of_int)
+  check_spellings(model.edges_of_u64)
+}
+
+test "they're spelled plainly for any numbers" (a: [i8; 3], b: [Int; 3], c: [u64; 3]) {
+  check_spellings(a)
+  check_spellings(b)
+  check_spellings(c)
 }
