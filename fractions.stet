@@ -10,7 +10,7 @@ part whole
 import ./core/exact { Exact, lowest_terms }
 import ./core/factors { are_coprime }
 import ./core/floats
-import ./core/notation { is_fixed, meaning, spells }
+import ./core/notation { is_decimal_of, is_fixed, meaning, needs_places, place_count, spells }
 import ./core/printing
 import ./core/ratio { Ratio }
 import ./core/reading
@@ -360,7 +360,13 @@ pub fn Fraction.parse(text: Str) -> Fraction<T> fails Problem {
 // can be nearly as many of those as the denominator, so it fails if there would be more than
 // max_places digits after the point.
 pub fn Fraction.to_decimal(self, max_places: Size) -> Text fails Problem {
-  claim if succeeds { spells(result, @exact()) } else { fails :too_many_places }
+  claim if succeeds {
+    is_decimal_of(result, @exact())
+      and place_count(result) <= max_places
+      and needs_places(@exact(), place_count(result))
+  } else {
+    fails :too_many_places and needs_places(@exact(), max_places + 1)
+  }
 
   printing.repeating(@ratio(), max_places) else fail :too_many_places
 }

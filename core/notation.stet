@@ -100,6 +100,24 @@ pub spec fn spells(text: [u8], x: Exact) -> Bool {
     and x.has_value(written.numerator, written.denominator)
 }
 
+// Whether the text is this fraction as a decimal, with no slash, exponent or whitespace.
+pub spec fn is_decimal_of(text: [u8], x: Exact) -> Bool {
+  spells(text, x) and every c in text { c is '0'..='9' | '-' | '.' | '(' | ')' }
+}
+
+// How many digits a decimal has after its point, counting those in its cycle.
+pub spec fn place_count(text: [u8]) -> Int {
+  after_point = text.cut('.').1 else []
+  if after_point.has('(') { after_point.size - "()".size } else { after_point.size }
+}
+
+// Whether every way to write the fraction as a decimal has at least this many places.
+pub spec fn needs_places(x: Exact, count: Int) -> Bool {
+  every text: Text {
+    if is_decimal_of(text, x) { place_count(text) >= count }
+  }
+}
+
 pub spec fn sign_text(is_negative: Bool) -> [u8] {
   if is_negative { "-" } else { "" }
 }

@@ -1,10 +1,10 @@
 // Fractions as decimals and as mixed numbers.
 
-part lemmas/printing
+part lemmas/cycles, lemmas/printing
 
 import ./exact { Exact }
 import ./factors { magnitude }
-import ./notation { are_digits, spells }
+import ./notation { are_digits, is_decimal_of, needs_places, place_count, spells }
 import ./ratio { Ratio, Wide }
 import ./rounding { rounded }
 
@@ -28,9 +28,16 @@ fn LongDivision.next_digit(edit self) -> Digit {
 
 // Returns none if it would take more than max_places digits after the point.
 pub fn repeating(x: Ratio, max_places: Size) -> Text? {
-  claim if result is some(decimal) { spells(decimal, x.exact()) }
+  claim if result is some(text) {
+    is_decimal_of(text, x.exact())
+      and place_count(text) <= max_places
+      and needs_places(x.exact(), place_count(text))
+  } else {
+    needs_places(x.exact(), max_places + 1)
+  }
 
   proof notation.terms_spell_it(x.exact())
+  proof needs_leading_places(x.exact())
   if x.denominator == 1 { return "{x.numerator}" }
 
   var division = LongDivision(x), text = "{minus(x)}{whole_part(x)}."
@@ -38,8 +45,8 @@ pub fn repeating(x: Ratio, max_places: Size) -> Text? {
   spec var places: [u8] = []
   leading = places_before_cycle(x.denominator)
   if leading > max_places { return none }
-  for _ in 0..leading {
-    invariant text == start + places and division.divisor == x.denominator
+  for done in 0..leading {
+    invariant text == start + places and places.size == done and division.divisor == x.denominator
     invariant divides_into(magnitude(x.numerator) % x.denominator, places, division)
 
     digit = division.next_digit()
@@ -54,10 +61,12 @@ pub fn repeating(x: Ratio, max_places: Size) -> Text? {
   first = division.remainder
   spec var cycle: [u8] = []
   text.push('(')
-  for _ in leading..max_places {
+  for done in leading..max_places {
     invariant text == start + places + "(" + cycle and division.divisor == x.denominator
-    invariant divides_into(first, cycle, division)
+    invariant divides_into(first, cycle, division) and cycle.size == done - leading
+    invariant has_no_cycle_within(cycle.size, first, x.denominator)
 
+    proof needs_one_more_place(x.exact(), places, first, cycle.size)
     digit = division.next_digit()
     text.add_int(digit)
     spec cycle = cycle + [digit + '0']
@@ -65,8 +74,11 @@ pub fn repeating(x: Ratio, max_places: Size) -> Text? {
       proof cycle_spells_it(x.exact(), places, cycle, division)
       return text + ")"
     }
+
+    proof cycle_goes_on(first, cycle, division)
   }
 
+  proof needs_one_more_place(x.exact(), places, first, cycle.size)
   none
 }
 
@@ -74,15 +86,19 @@ pub fn repeating(x: Ratio, max_places: Size) -> Text? {
 fn places_before_cycle(denominator: Wide) -> Int {
   require denominator > 0
 
+  claim result == leading_places(denominator)
+
   var rest = denominator, fives = 0
   while rest % 5 == 0 {
     invariant rest > 0 and 0 <= 4 * fives <= denominator - rest
+    invariant fives + factor_count(rest, 5) == factor_count(denominator, 5)
     decreases rest
 
     rest /= 5
     fives += 1
   }
 
+  proof zeros_count_twos(u64(denominator))
   max(fives, u64(denominator).trailing_zeros())
 }
 

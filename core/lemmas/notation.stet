@@ -26,7 +26,7 @@ pub proof fn prints_as_digits(n: Int) {
   claim number(decimal(n)) == some(n)
 }
 
-proof fn cut_at_first(before: [u8], c: u8, after: [u8]) {
+pub proof fn cut_at_first(before: [u8], c: u8, after: [u8]) {
   spec text = before + [c] + after
 
   require not before.has(c)
@@ -159,4 +159,33 @@ proof fn meaning_of_slashed(is_negative: Bool, before: [u8], after: [u8]) {
   claim if slashed(before, after) is some(x) { meaning(text) == some(signed(is_negative, x)) }
 
   sign_comes_off(is_negative, before + "/" + after)
+}
+
+// How many places a decimal has before its cycle, and in it.
+pub spec data Shape { places: Int, cycle: Int }
+
+pub spec fn shape_of(text: [u8]) -> Shape {
+  (places, rest) = (text.cut('.').1 else []).cut('(')
+  Shape { places: places.size, cycle: if rest is some(cycle) { cycle.size - 1 } else { 0 } }
+}
+
+pub spec fn Shape.nines(self) -> Int {
+  if @cycle > 0 { pow10(@cycle) - 1 } else { 1 }
+}
+
+pub proof fn shape_gives_denominator(text: [u8], x: Exact) {
+  spec shape = shape_of(text)
+
+  require is_decimal_of(text, x)
+
+  claim shape.places >= 0 and shape.cycle >= 0 and shape.places + shape.cycle == place_count(text)
+  claim meaning(text) is some(written)
+    and written.denominator == pow10(shape.places) * shape.nines()
+
+  prove text.size > 0
+  nothing_to_trim(text)
+  unsigned = split_sign(text).1
+  prove not unsigned.has('/') and not unsigned.has('e') and not unsigned.has('E')
+  prove text.cut('.').1 == unsigned.cut('.').1
+  prove pointed(unsigned) is some(size) and meaning(text) == some(signed(split_sign(text).0, size))
 }

@@ -30,19 +30,27 @@ proof fn places_spell_it(x: Exact, places: [u8], division: LongDivision) {
 
   claim magnitude(x.numerator) * so_far.denominator
     == so_far.numerator * x.denominator + division.remainder
-  claim if division.remainder == 0 { spells(up_to_point(x) + places, x) }
+  claim if division.remainder == 0 { is_decimal_of(up_to_point(x) + places, x) }
+  claim place_count(up_to_point(x) + places) == places.size
 
   notation.digits_join(whole_digits(x), places)
+  notation.cut_at_first(notation.sign_text(x.numerator < 0) + whole_digits(x), '.', places)
   notation.meaning_of_decimal(x.numerator < 0, whole_digits(x), places)
 }
 
 proof fn cycle_spells_it(x: Exact, places: [u8], cycle: [u8], division: LongDivision) {
+  spec text = up_to_point(x) + places + "(" + cycle + ")"
+
   require division.divisor == x.denominator, cycle.size > 0
   require divides_into(magnitude(x.numerator) % x.denominator, places, division)
   require divides_into(division.remainder, cycle, division)
 
-  claim spells(up_to_point(x) + places + "(" + cycle + ")", x)
+  claim is_decimal_of(text, x) and place_count(text) == places.size + cycle.size
 
+  after_point = places + "(" + cycle + ")"
+  notation.cut_at_first(notation.sign_text(x.numerator < 0) + whole_digits(x), '.', after_point)
+  prove text == notation.sign_text(x.numerator < 0) + whole_digits(x) + "." + after_point
+  prove after_point[places.size] == '('
   places_spell_it(x, places, division)
   notation.meaning_of_cycle(x.numerator < 0, whole_digits(x), places, cycle)
   size = notation.with_cycle(notation.ending(whole_digits(x), places), cycle)
