@@ -290,6 +290,8 @@ pub fn Fraction.simplest_between(self, other: Fraction<T>, ends: Ends = :exclude
   if order == 0 and ends == :excluded { fail :nothing_between }
   (low, high) = if order <= 0 { (self, other) } else { (other, self) }
   margin = if ends == :included { 1 } else { 0 }
+
+  // The search's claims put the ends in order, and those above don't.
   proof search.between_is_inside(low.exact(), high.exact(), margin)
   narrow<T>(search.simplest(low.ratio(), high.ratio(), margin) else fail :overflow)
 }

@@ -62,7 +62,6 @@ fn value_of(x: F64) -> Value {
       subnormal_is_tiny(x)
     } else {
       prove mantissa == x.bits() % (1 << 52) + (1 << 52)
-      prove (mantissa >> zeros) % 2 == 1
       zeros_move_to_exponent(odd, zeros, exponent)
       sort_by_exponent(exact_value(x), odd, exponent)
     }

@@ -31,8 +31,6 @@ proof fn zeros_count_twos(n: u64) {
   if n % 2 == 0 {
     zeros_count_twos(n / 2)
     prove n.trailing_zeros() == u64(n / 2).trailing_zeros() + 1 by bits
-  } else {
-    prove n.trailing_zeros() == 0 by bits
   }
 }
 
@@ -46,15 +44,9 @@ proof fn factors_share_out(prime: Int, d: Int, k: Int, places: Int, rest: Int) {
   claim if factor_count(d, prime) < places { k % prime == 0 }
 
   if d % prime == 0 {
-    prove d * k == prime * (d / prime * k)
     if places > 0 {
-      factors_share_out(
-        prime,
-        d / prime,
-        k,
-        places - 1,
-        if prime == 2 { rest * 5 } else { rest * 2 },
-      )
+      other_prime = if prime == 2 { 5 } else { 2 }
+      factors_share_out(prime, d / prime, k, places - 1, rest * other_prime)
     }
   } else if places > 0 {
     prove d * k == 10 * (pow10(places - 1) * rest)
@@ -72,12 +64,9 @@ proof fn extra_places_drop(d: Int, k: Int, places: Int, nines: Int) {
 
   factors_share_out(2, d, k, places, nines)
   factors_share_out(5, d, k, places, nines)
-  if leading < places {
-    prove k == k / 10 * 10
-    extra_places_drop(d, k / 10, places - 1, nines)
-  } else {
-    factors.divides_exactly(pow10(leading) * nines, d, k)
-  }
+
+  // With a 2 and a 5 to spare, k is a multiple of 10, and one place fewer would do.
+  if leading < places { extra_places_drop(d, k / 10, places - 1, nines) }
 }
 
 proof fn any_decimal_has_room(text: [u8], x: Exact) {
@@ -93,7 +82,6 @@ proof fn any_decimal_has_room(text: [u8], x: Exact) {
   if notation.meaning(text) is some(written) {
     (top, bottom) = (written.numerator, written.denominator)
     factors.equal_terms_are_multiples(x.numerator, x.denominator, top, bottom)
-    if shape.cycle > 0 { prove shape.nines() == 10 * pow10(shape.cycle - 1) - 1 }
     extra_places_drop(x.denominator, bottom / x.denominator, shape.places, shape.nines())
   }
 }
@@ -151,11 +139,9 @@ proof fn remainder_comes_back(
 
   k = scale * shape.nines() / d
   prove scale * shape.nines() == k * d
-  times = start * k - digits * shape.nines()
-  prove first * shape.nines() == times * d
-  if shape.cycle > 0 {
-    division_is_unique(first * pow10(shape.cycle), d, times, first)
-  }
+
+  // So d divides the remainder times the nines, which are 10^cycle - 1.
+  prove first * shape.nines() == (start * k - digits * shape.nines()) * d
 }
 
 proof fn cycle_goes_on(first: Int, cycle: [u8], division: LongDivision) {
@@ -165,6 +151,4 @@ proof fn cycle_goes_on(first: Int, cycle: [u8], division: LongDivision) {
   require has_no_cycle_within(cycle.size - 1, first, d)
 
   claim has_no_cycle_within(cycle.size, first, d)
-
-  division_is_unique(first * pow10(cycle.size), d, value_of_digits(cycle, 10), division.remainder)
 }

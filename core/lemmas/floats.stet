@@ -17,8 +17,6 @@ proof fn zeros_move_to_exponent(odd: Int, zeros: Int, exponent: Int) {
 
   claim times_two_to(odd * (1 << zeros), exponent - zeros)
     .has_value(moved.numerator, moved.denominator)
-
-  if 0 <= exponent < zeros { shift_of_sum(exponent, zeros - exponent) }
 }
 
 proof fn sort_by_exponent(x: Exact, odd: Int, exponent: Int) {
@@ -37,7 +35,6 @@ proof fn sort_by_exponent(x: Exact, odd: Int, exponent: Int) {
       shift_of_sum(121, -exponent - 121)
       prove magnitude(x.numerator) * plain.denominator == magnitude(odd) * x.denominator
       product_grows(magnitude(x.numerator), 1 << 121, magnitude(x.numerator), plain.denominator)
-      product_grows(magnitude(odd), x.denominator, (1 << 53) - 1, x.denominator)
     }
   } else if exponent >= 64 {
     shift_of_sum(64, exponent - 64)

@@ -97,7 +97,6 @@ pub proof fn meaning_of_cycle(is_negative: Bool, whole: [u8], places: [u8], cycl
     == some(signed(is_negative, with_cycle(ending(whole, places), cycle)))
 
   after_point = places + "(" + cycle + ")"
-  cut_at_first(whole, '.', after_point)
   cut_at_first(places, '(', cycle + ")")
   meaning_of_pointed(is_negative, whole + "." + after_point)
 }
@@ -117,7 +116,6 @@ proof fn meaning_of_fraction(is_negative: Bool, top: Int, bottom: Int) {
   claim meaning(sign_text(is_negative) + decimal(top) + "/" + decimal(bottom))
     == some(signed(is_negative, Exact { numerator: top, denominator: bottom }))
 
-  prints_as_digits(top)
   nothing_to_trim(decimal(top))
   nothing_to_trim(decimal(bottom))
   meaning_of_slashed(is_negative, decimal(top), decimal(bottom))

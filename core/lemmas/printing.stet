@@ -34,7 +34,6 @@ proof fn places_spell_it(x: Exact, places: [u8], division: LongDivision) {
   claim place_count(up_to_point(x) + places) == places.size
 
   notation.digits_join(whole_digits(x), places)
-  notation.cut_at_first(notation.sign_text(x.numerator < 0) + whole_digits(x), '.', places)
   notation.meaning_of_decimal(x.numerator < 0, whole_digits(x), places)
 }
 

@@ -21,7 +21,7 @@ proof fn product_is_reduced(a: Int, b: Int, c: Int, d: Int) {
   // Neither factor on top shares anything with either factor below.
   factors.product_is_coprime(p, r, q)
   factors.product_is_coprime(p, r, s)
-  factors.product_is_coprime(q, s, p * r)
+  factors.product_is_coprime(q, s, p * r)  // So the two products share nothing.
 
   exact.found_lowest_terms(Exact { numerator: p * r, denominator: q * s }, a * c, b * d)
 }

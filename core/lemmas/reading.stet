@@ -124,7 +124,6 @@ proof fn terms_only_grow(x: Exact, latest: Exact, earlier: Exact, dividend: Int,
 
   common = gcd(dividend, divisor)
   factors.gcd_divides(dividend, divisor)
-  factors.gcd_divides(x.numerator, x.denominator)
   prove rebuilds(x, next, latest, divisor, dividend % divisor)
   product_grows(next.numerator, common, next.numerator, divisor)
   product_grows(next.denominator, common, next.denominator, divisor)

@@ -107,7 +107,7 @@ proof fn a_neighbor_is_as_good(left: Exact, right: Exact, x: Exact, limit: Int, 
   if gap(left, other) == 0 {
     prove left.wins_tie(other)
   } else if gap(left, x) > 0 and gap(other, right) == 0 {
-    prove right.wins_tie(other)
+    prove right.wins_tie(other)  // The same, on the other side.
   }
 }
 
