@@ -4,6 +4,9 @@
 - **Which integer types?** SPEC.md says "a chosen integer type". The choice here is i8, i16, i32, Int, u8, u16, u32 and u64. i128 is left out, since it's what holds the steps of a calculation.
 - **Does "between" include the two ends?** Here it doesn't, unless the caller asks for them.
 - **Is "1 500/769" a mixed number, or 1500/769 with a space in its thousands?** Here it's a mixed number, since `to_mixed` prints it. Someone who means 1500/769 gets another number, with no warning. The alternative is to read mixed numbers only by a call of their own, and have `parse` refuse them.
+- **What may follow a mixed number's whole?** Here it's a space, and then any more whitespace, even a line break. So "1 <tab>1/2" is read, and "1<tab>1/2" is malformed. The alternatives are any whitespace, which would read two cells of a table as one number, or spaces only.
+- **Should `to_fixed` and `to_decimal` have a limit of their own on places?** Here they don't. A hundred million places take up to 200 MB and two seconds, and enough of them use up the memory and stop the program. The alternative is a fixed most, above which both fail with `:too_many_places`. Then `to_fixed` could fail, which it can't today.
+- **Should JSON read a number, such as `0.75` or `3`, as a fraction?** Here it has to be a string, such as `"0.75"`. The alternative is to read both, and still write a string.
 
 ## Rules that must always hold
 1. Equal fractions have the same numerator and the same positive denominator.
@@ -25,4 +28,3 @@
 - A decimal that rounds to zero has no minus sign.
 - Text may have whitespace around it and around its slash, and a sign only at its start or in an exponent. In a mixed number the sign covers both: "-1 1/2" is -3/2.
 - A mixed number's part has to be less than 1, and its numerator can't be three digits that start with 0. So "1 500/3" and "1 024/768", which look like thousands, are malformed.
-- A mixed number's whole is followed by a space, and then by any more whitespace. So "1  1/2" is read, but a tab alone doesn't separate the two.

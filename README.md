@@ -42,7 +42,9 @@ demo/main.stet is a longer program, which scales a recipe, chooses gears and res
 
 A rule is `:floor`, `:ceiling`, `:down` (toward 0), `:up` (away from 0), `:half_up`, `:half_down` or `:half_even`. A call that has no answer fails with a `fractions.Problem`, such as `:overflow` or `:division_by_zero`. A fraction can be the key of a Map, and JSON holds it as text, such as `"3/4"`.
 
-A decimal's cycle can be nearly as long as the denominator is large, which is why `to_decimal` asks for a limit. `parse` needs none, and reads a million digits in about a tenth of a second.
+A decimal's cycle can be nearly as long as the denominator is large, which is why `to_decimal` asks for a limit. `parse` has none, and reads a million digits in a tenth or two of a second.
+
+A space between digits marks a mixed number, so take out any that group thousands before you call `parse`. It refuses "1 500/3" and "1 024/768", but "1 500/769" is one and a part.
 
 ## What's proved
 These hold for all eight integer types, and for every input, so long as the call doesn't run out of memory.
@@ -55,17 +57,19 @@ These hold for all eight integer types, and for every input, so long as the call
 - `closest_to_float` does the same for any finite float, however large or small, and overflows only if that closest fraction doesn't fit. `from_float` gives a finite float's exact value, and overflows only if that doesn't fit.
 - `simplest_between` gives a fraction that's between the two, and no other there has a smaller denominator or a numerator nearer to 0. It fails only if no fraction of the type is between them.
 - `parse` gives exactly the number that's written. It fails only if the text isn't a number, divides by zero or has lowest terms that don't fit, and it says which.
+- `to_decimal` prints the exact decimal, and no other decimal for that fraction has fewer places. It fails exactly when every one has more than `max_places`.
 - Whatever `"{x}"`, `to_mixed` or `to_decimal` prints, `parse` reads back as the same fraction.
 - Every call ends, and none panics.
 
 ## Where the proofs stop
 - **Memory and time.** Running out of memory stops the program, and no proof rules that out, or says how long a call takes. `to_fixed` needs about two bytes for each place, so it stops the program if you ask for 2^56 - 1 of them. `to_decimal` needs about one for each place up to `max_places`, even if it then fails, and what `parse` needs grows with the text. If `places`, `max_places` or the text comes from outside, limit it first.
-- **What a text or a float means.** The proofs take that from `meaning` in core/notation.stet, and from `exact_value` in core/floats.stet, which follows IEEE 754. That those say the right thing is tested, against a separate reader on every short text, and against big integers at every exponent.
+- **What a text or a float means.** The proofs take that from `meaning` in core/notation.stet, and from `exact_value` in core/floats.stet, which follows IEEE 754. That those say the right thing is tested, against a separate reader on every short text from a small alphabet, and against big integers at every exponent.
 - **Stet's libraries.** The proofs rely on the claims of `std` and `big`, which are proved separately.
 
 ## What's only tested
-- That `to_decimal` prints the shortest decimal, and fails exactly when that has more than `max_places` places. The proof only covers the decimals that it does print.
-- Which of the texts for a value is printed, such as "1 1/2" and not "3/2" from `to_mixed`.
+- Which of the texts for a value is printed, such as "1 1/2" and not "3/2" from `to_mixed`, or "0.5" and not ".5" from `to_decimal`.
+- That a numerator with a space in its thousands is refused, unless the text is also how a mixed number is written.
+- That `<` and `sorted` on fractions don't compile, since they would compare the numerators first.
 - That `to_float` gives the nearest float, and 0.0 for 0.
 - That a fraction comes back the same through JSON.
 - The words of each `Problem`.
