@@ -15,28 +15,30 @@ import ./core/printing
 import ./core/ratio { Ratio }
 import ./core/reading
 import ./core/rounding { rounded }
-import ./core/search
+import ./core/search { Limits }
 
 // Why a call has no answer.
 pub type Problem =
   | division_by_zero
   | overflow         // The exact answer, in lowest terms, doesn't fit the integer type.
-  | not_positive     // A denominator to round to, or a limit on one, is 0 or less.
+  | not_positive     // A limit, a denominator or a count of teeth is 0 or less.
   | nothing_between  // The two ends are equal, and were left out.
   | not_finite       // A float is an infinity or a NaN.
   | too_many_places  // A decimal is longer than the caller allowed.
   | malformed        // A text isn't a fraction, a mixed number or a decimal.
+  | nothing_allowed  // No fraction that the caller allowed is on the side that they asked for.
 
 Problem is Shown {
   fn text(self) -> Text {
     match self {
       :division_by_zero => "division by zero"
       :overflow => "the answer doesn't fit the integer type"
-      :not_positive => "the denominator has to be at least 1"
+      :not_positive => "each limit, denominator or count of teeth has to be at least 1"
       :nothing_between => "there is no fraction between two equal ones"
       :not_finite => "the float is an infinity or not a number"
       :too_many_places => "the decimal has more places than max_places allows"
       :malformed => "the text isn't a number such as 3/4, 1 1/2, 0.75 or 0.1(6)"
+      :nothing_allowed => "no fraction is allowed on the side that was asked for"
     }
   }
 }
@@ -260,6 +262,24 @@ pub fn Fraction.closest(self, max_denominator: T) -> Fraction<T> fails Problem {
   narrow<T>(search.closest(target.numerator, target.denominator, positive(max_denominator)))
 }
 
+// Where an answer may be, on the number line: on either side of the target, no higher or no lower.
+// So -1/2 is at most -1/3.
+pub type Side = closest | at_most | at_least
+
+// Returns the closest fraction on that side whose lowest terms keep to both limits, ignoring its
+// sign. A tie goes as it does for `closest`. It never overflows.
+pub fn Fraction.closest_within(
+  self,
+  max_numerator: T,
+  max_denominator: T,
+  side: Side = :closest,
+) -> Fraction<T> fails Problem {
+  limits = Limits { top: positive(max_numerator), bottom: positive(max_denominator) }
+  target = @ratio()
+  found = search.closest_within(target.numerator, target.denominator, limits, side)
+  narrow<T>(found else fail :nothing_allowed)
+}
+
 // Whether two fractions count as being between themselves.
 pub type Ends = excluded | included
 
@@ -390,15 +410,11 @@ pub fn Fraction.to_mixed(self) -> Text {
   printing.mixed(@ratio())
 }
 
-fn positive<T: Whole>(denominator: T) -> Wide fails Problem {
-  claim if denominator.wide() > 0 {
-    succeeds and result == denominator.wide()
-  } else {
-    fails :not_positive
-  }
+fn positive<T: Whole>(number: T) -> Wide fails Problem {
+  claim if number.wide() > 0 { succeeds and result == number.wide() } else { fails :not_positive }
 
-  if denominator.wide() <= 0 { fail :not_positive }
-  denominator.wide()
+  if number.wide() <= 0 { fail :not_positive }
+  number.wide()
 }
 
 fn Fraction.ratio(self) -> Ratio {

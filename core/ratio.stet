@@ -28,6 +28,13 @@ pub fn Ratio.new(numerator: Wide, denominator: Wide) -> Ratio {
   Ratio { numerator, denominator }
 }
 
+pub fn whole(number: Wide) -> Ratio {
+  claim result.numerator == number and result.denominator == 1
+
+  proof factors.coprime_by_sum(number, 1, 0, 1)
+  Ratio(number, 1)
+}
+
 pub fn reduce(numerator: Wide, denominator: Wide) -> Ratio {
   require denominator != 0
   claim result.exact() == lowest_terms(numerator, denominator)

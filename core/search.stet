@@ -7,6 +7,8 @@
 
 part lemmas/search
 
+import ../fractions { Side }
+import ./choice
 import ./exact { Exact }
 import ./factors { are_coprime }
 import ./ratio { Ratio, Wide }
@@ -25,6 +27,62 @@ fn Terms.toward(self, other: Terms, steps: i128) -> Terms {
 // The denominator of a number to approximate, which for a float is more than a Ratio holds.
 pub type Divisor = i128 where 0 < it <= 1 << 120
 
+// The largest numerator, ignoring its sign, and the largest denominator.
+pub data Limits { top: Wide, bottom: Wide } where top > 0 and bottom > 0
+
+// Takes as many of the steps toward the other as the limits leave room for.
+fn Limits.cut(self, steps: i128, from: Terms, to: Terms) -> i128 {
+  most = min(steps, (@bottom - from.bottom) / to.bottom)
+  room = @top - from.top.abs()
+  if most * to.top.abs() <= room { most } else { room / to.top.abs() }
+}
+
+// The fractions on each side of n/d, and how far each is from it, times d and its own denominator.
+type Neighbors { left: Terms, right: Terms, left_gap: i128, right_gap: i128 }
+
+// Closes in on n/d from the whole numbers on each side, until the left is n/d itself or nothing
+// between the two is within the limits.
+fn neighbors(n: Wide, d: Divisor, whole: Wide, limits: Limits) -> Neighbors {
+  var left = Terms { top: whole, bottom: 1 }, right = Terms { top: whole + 1, bottom: 1 }
+  var left_gap = n - whole * d, right_gap = d - left_gap
+  while left_gap > 0
+      and left.bottom + right.bottom <= limits.bottom
+      and (left.top + right.top).abs() <= limits.top {
+    decreases 2 * limits.bottom - left.bottom - right.bottom
+
+    if left_gap >= right_gap {
+      steps = limits.cut(left_gap / right_gap, left, right)
+      left = left.toward(right, steps)
+      left_gap -= steps * right_gap
+    } else {
+      steps = limits.cut((right_gap - 1) / left_gap, right, left)
+      right = right.toward(left, steps)
+      right_gap -= steps * left_gap
+    }
+  }
+
+  Neighbors { left, right, left_gap, right_gap }
+}
+
+// Returns the closest fraction to n/d on that side whose terms are both within the limits, if there
+// is one.
+pub fn closest_within(n: Wide, d: Divisor, limits: Limits, side: Side) -> Ratio? {
+  whole = n.floor_div(d)
+  if whole * d == n and whole.abs() <= limits.top { return ratio.whole(whole) }
+
+  (below, above): (Ratio?, Ratio?) = if whole >= limits.top {
+    (ratio.whole(limits.top), none)
+  } else if whole < -limits.top {
+    (none, ratio.whole(-limits.top))
+  } else {
+    Neighbors { left, right, left_gap, .. } = neighbors(n, d, whole, limits)
+    if left_gap == 0 { return Ratio(left.top, left.bottom) }
+    (Ratio(left.top, left.bottom), Ratio(right.top, right.bottom))
+  }
+
+  choice.pick(below, above, n, d, side)
+}
+
 // Returns the closest fraction to n/d whose denominator is within the limit.
 pub fn closest(n: Wide, d: Divisor, limit: Wide) -> Ratio {
   spec x = Exact { numerator: n, denominator: d }
@@ -38,29 +96,9 @@ pub fn closest(n: Wide, d: Divisor, limit: Wide) -> Ratio {
   whole = n.floor_div(d)
   if whole * d == n { return Ratio(whole, 1) }
 
-  proof whole_numbers_surround(whole, x, limit)
-  var left = Terms { top: whole, bottom: 1 }, right = Terms { top: whole + 1, bottom: 1 }
-
-  // How far each of the two is from n/d, times d and its own denominator.
-  var left_gap = n - whole * d, right_gap = d - left_gap
-  while left_gap > 0 and left.bottom + right.bottom <= limit {
-    // The two are neighbors in the tree, with n/d between them, and both are within the limit.
-    invariant surround(left.exact(), right.exact(), x, limit)
-    invariant left_gap == gap(left.exact(), x) and right_gap == gap(x, right.exact())
-    decreases 2 * limit - left.bottom - right.bottom
-
-    if left_gap >= right_gap {
-      steps = min(left_gap / right_gap, (limit - left.bottom) / right.bottom)
-      proof left_moves_in(left.exact(), right.exact(), x, limit, steps)
-      left = left.toward(right, steps)
-      left_gap -= steps * right_gap
-    } else {
-      steps = min((right_gap - 1) / left_gap, (limit - right.bottom) / left.bottom)
-      proof right_moves_in(left.exact(), right.exact(), x, limit, steps)
-      right = right.toward(left, steps)
-      right_gap -= steps * left_gap
-    }
-  }
+  // No numerator on the way is larger than n, so only the denominator's limit can end the search.
+  limits = Limits { top: ratio.widest, bottom: limit }
+  Neighbors { left, right, left_gap, right_gap } = neighbors(n, d, whole, limits)
 
   // These two add up to d, so neither overflows.
   proof made_of_neighbors(left.exact(), right.exact(), x)

@@ -2,7 +2,7 @@
 // and never overflows.
 
 import big { Integer }
-import fractions { Fraction, Problem, Whole }
+import fractions { Fraction, Problem, Side, Whole }
 
 pub data Model { top: Integer, bottom: Integer }
 
@@ -61,6 +61,64 @@ fn Model.closest_positive(self, limit: Integer) -> Model {
 
 fn Model.toward(self, other: Model, steps: Integer) -> Model {
   Model { top: @top.add(other.top.mul(steps)), bottom: @bottom.add(other.bottom.mul(steps)) }
+}
+
+// The closest of the candidates on that side. A tie goes to the smaller denominator in lowest
+// terms, then toward 0, and then to the first.
+pub fn Model.best_of(self, candidates: [Model], side: Side) -> Size? {
+  var best: Size? = none
+  for at, candidate in candidates {
+    order = candidate.compare(self)
+    if (side == :at_most and order > 0) or (side == :at_least and order < 0) { continue }
+    if best is some(earlier) and not @prefers(candidate, candidates[earlier]) { continue }
+    best = at
+  }
+
+  best
+}
+
+fn Model.prefers(self, a: Model, b: Model) -> Bool {
+  by_distance = @sub(a).abs().compare(@sub(b).abs())
+  if by_distance != 0 { return by_distance < 0 }
+  by_denominator = a.lowest_denominator().compare(b.lowest_denominator())
+  if by_denominator != 0 { return by_denominator < 0 }
+  a.abs().compare(b.abs()) < 0
+}
+
+fn Model.lowest_denominator(self) -> Integer {
+  @bottom.abs().div_rounded(@top.magnitude.gcd(@bottom.magnitude).to_integer(), :down) else never
+}
+
+// What the package should answer, if these are the only fractions that could be the closest.
+pub fn Model.choice(self, candidates: [Model], side: Side, lowest: i128, highest: i128) -> Text {
+  candidates[@best_of(candidates, side) else return "nothing_allowed"].outcome(lowest, highest)
+}
+
+// The convergents of the continued fraction that are within both limits, and the furthest step that
+// fits toward the next. The closest on each side is among them.
+pub fn Model.candidates_within(self, max_top: Integer, max_bottom: Integer) -> List<Model> {
+  if @sign() < 0 {
+    return @abs().candidates_within(max_top, max_bottom).map(x => x.neg())
+  }
+
+  var earlier = Model { top: integer(0), bottom: integer(1) }
+  var latest = earlier.flipped(), rest = copy self
+  while rest.top.div_rem_floor(rest.bottom) is some(division) {
+    var steps = copy division.quotient
+    for room in [
+      max_top.sub(earlier.top).div_rounded(latest.top, :floor),
+      max_bottom.sub(earlier.bottom).div_rounded(latest.bottom, :floor),
+    ] {
+      if room is some(most) and most.compare(steps) < 0 { steps = most }
+    }
+
+    next = earlier.toward(latest, steps)
+    earlier = replace(edit latest, next)
+    if steps != division.quotient { break }
+    rest = Model { top: rest.bottom, bottom: division.remainder }
+  }
+
+  [earlier, latest].filter(x => not x.bottom.is_zero())
 }
 
 // What the package should answer: the lowest terms, or the name of a problem.
