@@ -357,6 +357,16 @@ pub fn Fraction.closest_to_float(x: F64, max_denominator: T) -> Fraction<T> fail
   narrow<T>(floats.closest(x, limit) else fail :overflow)
 }
 
+// Returns the closest fraction to the float's exact value, as `closest_within` does. It takes no
+// side, since the float 0.1 isn't quite 1/10. It overflows only if that fraction is negative and T
+// is unsigned.
+pub fn Fraction.closest_to_float_within(x: F64, max_numerator: T, max_denominator: T) -> Fraction<T>
+    fails Problem {
+  limits = Limits { top: positive(max_numerator), bottom: positive(max_denominator) }
+  if not x.is_finite() { fail :not_finite }
+  narrow<T>(floats.closest_within(x, limits))
+}
+
 // Returns the nearest float, with a tie going to the even one.
 pub fn Fraction.to_float(self) -> F64 { floats.nearest_float(@ratio()) }
 

@@ -5,7 +5,7 @@ part lemmas/floats
 import ./exact { Exact, lowest_terms }
 import ./factors { are_coprime, magnitude }
 import ./ratio { Ratio, Wide }
-import ./search { Divisor }
+import ./search { Divisor, Limits }
 
 // What a finite float stands for, by IEEE 754. Its bits are a sign, 11 of exponent and 52 of
 // mantissa.
@@ -116,6 +116,19 @@ pub fn closest(x: F64, limit: Wide) -> Ratio? {
       proof zero_is_closest(value, limit)
       ratio.reduce(0, 1)
     }
+  }
+}
+
+// Returns the closest fraction to a finite float's exact value whose terms are both within the
+// limits.
+pub fn closest_within(x: F64, limits: Limits) -> Ratio {
+  proved require x.is_finite()
+
+  match value_of(x) {
+    :terms(numerator, denominator) =>
+      search.closest_within(numerator, denominator, limits, :closest) else never
+    :huge => ratio.whole(if x < 0.0 { -limits.top } else { limits.top })
+    :tiny => ratio.whole(0)
   }
 }
 

@@ -107,6 +107,50 @@ test "the closest fraction agrees with continued fractions at limits of every si
   }
 }
 
+test "floats with both terms limited" {
+  expect Fraction<u8>.closest_to_float_within(3.14159, 255, 255) == Fraction<u8>(245, 78)
+  expect Fraction<u8>.closest_to_float_within(1e300, 255, 255) == Fraction<u8>.whole(255)
+  expect Fraction<u8>.closest_to_float_within(-1e-9, 255, 255) == Fraction<u8>.whole(0)
+  expect Fraction<u8>.closest_to_float_within(each(-3.0, -1e300), 255, 255) fails :overflow
+  expect Fraction.closest_to_float_within(-1e300, 7, 9) == Fraction.whole(-7)
+}
+
+test "both limits are checked before the float is" {
+  x = each(F64.nan(), F64.infinity(), -F64.infinity())
+  expect Fraction.closest_to_float_within(x, 1, 1) fails :not_finite
+  expect Fraction.closest_to_float_within(x, 0, 1) fails :not_positive
+  expect Fraction.closest_to_float_within(x, 1, -1) fails :not_positive
+}
+
+fn check_within<T: Whole>(x: F64, max_top: T, max_bottom: T, low: i128, high: i128) {
+  value = exact_value(x)
+  candidates = value.candidates_within(integer(max_top), integer(max_bottom))
+  expect outcome(() => Fraction.closest_to_float_within(x, max_top, max_bottom))
+    == value.choice(candidates, :closest, low, high)
+}
+
+test "limits on both terms agree with continued fractions at every exponent" {
+  mantissa = each(1.0, -1.0, 1.5, pi / 2.0, -1.9999999999999998)
+  for exponent in -1074..=1023 {
+    x = mantissa.ldexp(exponent)
+    check_within(x, 1000, Int.max_value(), Int.min_value(), Int.max_value())
+    check_within(x, u64.max_value(), u64.max_value(), 0, u64.max_value())
+    check_within(x, i8.max_value(), 1, -128, 127)
+  }
+}
+
+test "limits on both terms agree with continued fractions at limits of every size" (
+  mantissa: Int,
+  shift: u8,
+  top_bits: u8,
+) {
+  x = (F64(mantissa) / 7.0).ldexp(-Int(shift % 130))
+  for bits in 0..63 {
+    (max_top, max_bottom) = (Int.max_value() >> (top_bits % 63), Int.max_value() >> bits)
+    check_within(x, max_top, max_bottom, Int.min_value(), Int.max_value())
+  }
+}
+
 // The bits are compared, since `==` takes -0.0 for 0.0.
 fn check_nearest_floats<T: Whole>(numbers: [T]) {
   for fraction in model.fractions_of(numbers) {
