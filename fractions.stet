@@ -10,9 +10,10 @@ part whole
 import ./core/exact { Exact, lowest_terms }
 import ./core/factors { are_coprime }
 import ./core/floats
+import ./core/measures
 import ./core/notation { is_decimal_of, is_fixed, meaning, needs_places, place_count, spells }
 import ./core/printing
-import ./core/ratio { Ratio }
+import ./core/ratio { Positive, Ratio }
 import ./core/reading
 import ./core/rounding { rounded }
 import ./core/search { Limits }
@@ -280,6 +281,17 @@ pub fn Fraction.closest_within(
   narrow<T>(found else fail :nothing_allowed)
 }
 
+// Returns the closest fraction on that side that's a whole multiple of one measure. Each is given
+// by its denominator, so [2, 3, 4] allows halves, thirds and quarters, but not 7/12. If its lowest
+// terms don't fit, this fails with :overflow, and doesn't settle for a fraction that's further
+// away.
+pub fn Fraction.closest_measure(self, denominators: [T], side: Side = :closest) -> Fraction<T>
+    fails Problem {
+  at_hand = all_positive(denominators)
+  if at_hand.is_empty() { fail :nothing_allowed }
+  narrow<T>(measures.closest(@ratio(), at_hand, side) else fail :overflow)
+}
+
 // Whether two fractions count as being between themselves.
 pub type Ends = excluded | included
 
@@ -420,11 +432,15 @@ pub fn Fraction.to_mixed(self) -> Text {
   printing.mixed(@ratio())
 }
 
-fn positive<T: Whole>(number: T) -> Wide fails Problem {
+fn positive<T: Whole>(number: T) -> Positive fails Problem {
   claim if number.wide() > 0 { succeeds and result == number.wide() } else { fails :not_positive }
 
   if number.wide() <= 0 { fail :not_positive }
   number.wide()
+}
+
+fn all_positive<T: Whole>(numbers: [T]) -> List<Positive> fails Problem {
+  numbers.map(number => positive(number))
 }
 
 fn Fraction.ratio(self) -> Ratio {

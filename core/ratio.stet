@@ -11,6 +11,9 @@ pub const widest = 0xffff_ffff_ffff_ffff
 // Holds any integer of up to 64 bits, and its negative.
 pub type Wide = i128 where -widest <= it <= widest
 
+// A limit, a measure or a count of teeth.
+pub type Positive = i128 where 0 < it <= widest
+
 pub type Ratio { pub readonly numerator: Wide, pub readonly denominator: Wide }
   where denominator > 0
   claim are_coprime(@numerator, @denominator)

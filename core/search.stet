@@ -11,7 +11,7 @@ import ../fractions { Side }
 import ./choice
 import ./exact { Exact }
 import ./factors { are_coprime }
-import ./ratio { Ratio, Wide }
+import ./ratio { Positive, Ratio, Wide }
 
 type Terms { top: i128, bottom: i128 }
 
@@ -28,7 +28,7 @@ fn Terms.toward(self, other: Terms, steps: i128) -> Terms {
 pub type Divisor = i128 where 0 < it <= 1 << 120
 
 // The largest numerator, ignoring its sign, and the largest denominator.
-pub data Limits { top: Wide, bottom: Wide } where top > 0 and bottom > 0
+pub data Limits { top: Positive, bottom: Positive }
 
 // Takes as many of the steps toward the other as the limits leave room for.
 fn Limits.cut(self, steps: i128, from: Terms, to: Terms) -> i128 {
