@@ -17,6 +17,7 @@ import ./core/ratio { Positive, Ratio }
 import ./core/reading
 import ./core/rounding { rounded }
 import ./core/search { Limits }
+import ./core/wheels
 
 // Why a call has no answer.
 pub type Problem =
@@ -290,6 +291,17 @@ pub fn Fraction.closest_measure(self, denominators: [T], side: Side = :closest) 
   at_hand = all_positive(denominators)
   if at_hand.is_empty() { fail :nothing_allowed }
   narrow<T>(measures.closest(@ratio(), at_hand, side) else fail :overflow)
+}
+
+// Two counts of teeth, as they were listed. Their ratio is `Fraction(top, bottom)`.
+pub data Wheels<T: Whole> { top: T, bottom: T }
+
+// Returns the two wheels whose ratio is the closest on that side, and of pairs with that ratio, the
+// smallest. A count serves as both only if it's listed twice. It never overflows. It tries every
+// pair, so the time grows with the square of the list's size.
+pub fn Fraction.closest_wheels(self, teeth: [T], side: Side = :closest) -> Wheels<T> fails Problem {
+  pair = wheels.closest(@ratio(), all_positive(teeth), side) else fail :nothing_allowed
+  Wheels { top: T.narrow(pair.top), bottom: T.narrow(pair.bottom) }
 }
 
 // Whether two fractions count as being between themselves.

@@ -68,24 +68,29 @@ pub fn gcd(a: Wide, b: Wide) -> Wide {
   larger
 }
 
-// The cross products are taken without their signs, since two u64s can overflow even an i128.
 pub fn Ratio.compare(self, other: Ratio) -> Int {
-  claim result
-    == if @exact().is_below(other.exact()) {
-      -1
-    } else if other.exact().is_below(@exact()) {
-      1
-    } else {
-      0
-    }
+  claim result == order(@exact(), other.exact())
 
-  sign = Int(@numerator.sign())
-  other_sign = Int(other.numerator.sign())
+  compare(@numerator, @denominator, other.numerator, other.denominator)
+}
+
+// Compares a/b with c/d, in any terms. The cross products are taken without their signs, since two
+// u64s can overflow even an i128.
+pub fn compare(a: Wide, b: Positive, c: Wide, d: Positive) -> Int {
+  claim result
+    == order(Exact { numerator: a, denominator: b }, Exact { numerator: c, denominator: d })
+
+  sign = Int(a.sign())
+  other_sign = Int(c.sign())
   if sign != other_sign { return (sign - other_sign).sign() }
 
-  mine = u128.mul_wide(u64(@numerator.abs()), u64(other.denominator))
-  theirs = u128.mul_wide(u64(other.numerator.abs()), u64(@denominator))
+  mine = u128.mul_wide(u64(a.abs()), u64(d))
+  theirs = u128.mul_wide(u64(c.abs()), u64(b))
   if mine.less(theirs) { -sign } else if theirs.less(mine) { sign } else { 0 }
+}
+
+pub spec fn order(x: Exact, y: Exact) -> Int {
+  if x.is_below(y) { -1 } else if y.is_below(x) { 1 } else { 0 }
 }
 
 pub fn Ratio.negated(self) -> Ratio {
