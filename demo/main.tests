@@ -9,9 +9,11 @@ test "the demo scales a recipe, chooses gears and resizes a picture" {
       flour: 1 1/2, so measure 1 1/2
       sugar: 4/9, so measure 1/2
       milk: 1/2, so measure 1/2
-    Gears of 266/9 are 36.0 minutes off each month.
-    Gears of 502/17 are 1.7 minutes off each month.
-    Gears of 1447/49 are 0.0 minutes off each month.
+      oil: 1/3, so measure 1/3
+    Gears for a month of 29.530588 days:
+      closest: 502 and 17 teeth, 1.7 minutes off
+      at_most: 502 and 17 teeth, 1.7 minutes off
+      at_least: 266 and 9 teeth, 36.0 minutes off
     A 16/9 picture, or 1.(7) to 1, is 1366 by 768.
 
     """
