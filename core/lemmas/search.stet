@@ -15,7 +15,7 @@ spec fn moved(from: Exact, to: Exact, steps: Int) -> Exact {
 }
 
 spec fn is_small(x: Exact) -> Bool {
-  factors.magnitude(x.numerator) <= 1 << 65 and 0 <= x.denominator <= 1 << 65
+  magnitude(x.numerator) <= 1 << 65 and 0 <= x.denominator <= 1 << 65
 }
 
 // Two fractions whose gap is 1 are neighbors in the tree. Any fraction is made of those two,
@@ -39,52 +39,50 @@ proof fn neighbors_are_reduced(left: Exact, right: Exact) {
 
 spec fn is_within(n: Int, end: Int) -> Bool { min(end, 0) <= n <= max(end, 0) }
 
-// What `closest` keeps true. The numerators have the sign of x's, and are no larger.
-spec fn surround(left: Exact, right: Exact, x: Exact, limit: Int) -> Bool {
+spec fn Limits.admit(self, x: Exact) -> Bool {
+  0 < x.denominator <= @bottom and magnitude(x.numerator) <= @top
+}
+
+// What `neighbors` keeps true. The numerators have the sign of x's, and are no larger.
+spec fn surround(left: Exact, right: Exact, x: Exact) -> Bool {
   gap(left, right) == 1
     and gap(left, x) >= 0
     and gap(x, right) > 0
-    and 0 < left.denominator <= limit
-    and 0 < right.denominator <= limit
+    and left.denominator > 0
+    and right.denominator > 0
     and is_within(left.numerator, x.numerator)
     and is_within(right.numerator, x.numerator)
+    and (gap(left, x) == 0 or is_within(left.numerator + right.numerator, x.numerator))
 }
 
-proof fn whole_numbers_surround(whole: Int, x: Exact, limit: Int) {
+proof fn whole_numbers_surround(whole: Int, x: Exact) {
   spec left = Exact { numerator: whole, denominator: 1 }
   spec right = Exact { numerator: whole + 1, denominator: 1 }
 
-  require limit > 0, 0 < x.numerator - whole * x.denominator < x.denominator
+  require 0 < x.numerator - whole * x.denominator < x.denominator
 
-  claim surround(left, right, x, limit)
+  claim surround(left, right, x)
 }
 
-proof fn left_moves_in(left: Exact, right: Exact, x: Exact, limit: Int, steps: Int) {
+proof fn left_moves_in(left: Exact, right: Exact, x: Exact, steps: Int) {
   spec next = moved(left, right, steps)
 
-  require surround(left, right, x, limit),
-    gap(left, x) >= gap(x, right),
-    left.denominator + right.denominator <= limit
-  require steps == min(gap(left, x) / gap(x, right), (limit - left.denominator) / right.denominator)
+  require surround(left, right, x), 1 <= steps <= gap(left, x) / gap(x, right)
 
-  claim surround(next, right, x, limit) and next.denominator > left.denominator
+  claim surround(next, right, x) and left.denominator < next.denominator <= x.denominator
   claim gap(next, x) == gap(left, x) - steps * gap(x, right) and gap(next, x) <= gap(left, x)
 
-  prove steps >= 1
   prove steps * gap(x, right) <= gap(left, x)
   made_of_neighbors(next, right, x)
 }
 
-proof fn right_moves_in(left: Exact, right: Exact, x: Exact, limit: Int, steps: Int) {
+proof fn right_moves_in(left: Exact, right: Exact, x: Exact, steps: Int) {
   spec next = moved(right, left, steps)
 
-  require surround(left, right, x, limit),
-    0 < gap(left, x) < gap(x, right),
-    left.denominator + right.denominator <= limit
-  require steps
-    == min((gap(x, right) - 1) / gap(left, x), (limit - right.denominator) / left.denominator)
+  require surround(left, right, x), gap(left, x) > 0
+  require 1 <= steps <= (gap(x, right) - 1) / gap(left, x)
 
-  claim surround(left, next, x, limit) and next.denominator > right.denominator
+  claim surround(left, next, x) and right.denominator < next.denominator <= x.denominator
   claim gap(x, next) == gap(x, right) - steps * gap(left, x) and gap(x, next) <= gap(x, right)
 
   prove steps * gap(left, x) <= gap(x, right) - 1  // It stops short of x.
@@ -94,7 +92,7 @@ proof fn right_moves_in(left: Exact, right: Exact, x: Exact, limit: Int, steps: 
 // Anything between the two neighbors is over the limit, and anything else is further away than one
 // of them, or else has its value and a multiple of its terms.
 proof fn a_neighbor_is_as_good(left: Exact, right: Exact, x: Exact, limit: Int, other: Exact) {
-  require surround(left, right, x, limit), 0 < other.denominator <= limit, x.denominator > 0
+  require surround(left, right, x), 0 < other.denominator <= limit, x.denominator > 0
   require gap(left, x) == 0 or left.denominator + right.denominator > limit
 
   claim left.is_as_good_as(other, x) or right.is_as_good_as(other, x)
@@ -112,7 +110,8 @@ proof fn a_neighbor_is_as_good(left: Exact, right: Exact, x: Exact, limit: Int, 
 }
 
 proof fn nothing_is_better(left: Exact, right: Exact, x: Exact, limit: Int, best: Exact) {
-  require surround(left, right, x, limit), x.denominator > 0
+  require surround(left, right, x), x.denominator > 0
+  require left.denominator <= limit, right.denominator <= limit
   require gap(left, x) == 0 or left.denominator + right.denominator > limit
   require best == left or best == right, best.is_as_good_as(left, x), best.is_as_good_as(right, x)
 
