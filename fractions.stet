@@ -7,6 +7,7 @@ must terminate
 
 part whole
 
+import ./core/allowed { Allowed }
 import ./core/exact { Exact, lowest_terms }
 import ./core/factors { are_coprime }
 import ./core/floats
@@ -276,6 +277,16 @@ pub fn Fraction.closest_within(
   max_denominator: T,
   side: Side = :closest,
 ) -> Fraction<T> fails Problem {
+  spec way = Allowed.terms(max_numerator.wide(), max_denominator.wide())
+
+  claim if max_numerator.wide() <= 0 or max_denominator.wide() <= 0 {
+    fails :not_positive
+  } else if succeeds {
+    way.is_best(result.exact(), side, @exact())
+  } else {
+    fails :nothing_allowed and way.has_none_on(side, @exact())
+  }
+
   limits = Limits { top: positive(max_numerator), bottom: positive(max_denominator) }
   target = @ratio()
   found = search.closest_within(target.numerator, target.denominator, limits, side)

@@ -145,6 +145,8 @@ fn use_everything<T: Whole>(number: T) fails Problem {
   _ = (x.add(y), x.sub(y), x.mul(y), x.div(y), x.neg(), x.abs(), x.reciprocal())
   _ = (x.round(:up), x.round_to(number, :up), x.scale(number, :up))
   _ = (x.closest(number), x.simplest_between(y))
+  _ = (x.closest_within(number, number), Fraction.closest_to_float_within(0.5, number, number))
+  _ = (x.closest_measure([number]), x.closest_wheels([number, number]))
   _ = (x.convert<i8>(), x.convert<i16>(), x.convert<i32>(), x.convert<Int>())
   _ = (x.convert<u8>(), x.convert<u16>(), x.convert<u32>(), x.convert<u64>())
   _ = (Fraction<T>.from_float(x.to_float()), Fraction.closest_to_float(0.5, number))

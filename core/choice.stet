@@ -3,11 +3,25 @@
 
 import big { Integer }
 import ../fractions { Side }
+import ./allowed { Allowed, is_on }
+import ./exact { Exact }
 import ./ratio { Ratio, Wide }
 import ./search { Divisor }
 
 // Picks between the nearest fraction that's at most n/d, and the nearest that's at least n/d.
 pub fn pick(below: Ratio?, above: Ratio?, n: Wide, d: Divisor, side: Side) -> Ratio? {
+  spec x = Exact { numerator: n, denominator: d }
+
+  claim every way: Allowed {
+    if is_right(below, way, :at_most, x) and is_right(above, way, :at_least, x) {
+      is_right(result, way, side, x)
+    }
+  } by {
+    if below is some(low) and above is some(high) and result is some(best) and side == :closest {
+      allowed.better_is_best(way, low.exact(), high.exact(), best.exact(), x)
+    }
+  }
+
   match side {
     :at_most => below
     :at_least => above
@@ -20,15 +34,49 @@ pub fn pick(below: Ratio?, above: Ratio?, n: Wide, d: Divisor, side: Side) -> Ra
 }
 
 fn is_low_better(low: Ratio, high: Ratio, n: Wide, d: Divisor) -> Bool {
+  spec x = Exact { numerator: n, denominator: d }
+
+  claim if is_on(low.exact(), :at_most, x) and is_on(high.exact(), :at_least, x) {
+    if result {
+      low.exact().is_as_good_as(high.exact(), x)
+    } else {
+      high.exact().is_as_good_as(low.exact(), x)
+    }
+  }
+
   // This compares low + high with twice n/d, all over the product of the three denominators.
   ends =
     product(low.numerator, high.denominator, d).add(product(high.numerator, low.denominator, d))
-  order = ends.compare(product(2 * n, low.denominator, high.denominator))
+  twice = product(2 * n, low.denominator, high.denominator)
+  proof midpoint_decides(low.exact(), high.exact(), x, ends.value(), twice.value())
+  order = ends.compare(twice)
   if order != 0 { return order > 0 }
   if low.denominator != high.denominator { return low.denominator < high.denominator }
   low.numerator.abs() <= high.numerator.abs()
 }
 
 fn product(a: i128, b: i128, c: i128) -> Integer {
+  claim result.value() == a * b * c
+
   Integer.from_i128(a).mul(Integer.from_i128(b)).mul(Integer.from_i128(c))
+}
+
+// What was found is the best on that side. If nothing was, nothing there is allowed.
+pub spec fn is_right(found: Ratio?, way: Allowed, side: Side, target: Exact) -> Bool {
+  if found is some(x) {
+    way.is_best(x.exact(), side, target)
+  } else {
+    way.has_none_on(side, target)
+  }
+}
+
+proof fn midpoint_decides(low: Exact, high: Exact, x: Exact, ends: Int, twice: Int) {
+  require ends
+    == low.numerator * high.denominator * x.denominator
+      + high.numerator * low.denominator * x.denominator
+  require twice == 2 * x.numerator * low.denominator * high.denominator
+
+  claim if is_on(low, :at_most, x) and is_on(high, :at_least, x) {
+    low.is_closer(high, x) == (ends > twice) and high.is_closer(low, x) == (ends < twice)
+  }
 }

@@ -130,6 +130,18 @@ pub proof fn negating_keeps_terms(x: Exact) {
   found_lowest_terms(lowest.negated(), -x.numerator, x.denominator)
 }
 
+pub proof fn order_carries_over(a: Exact, b: Exact, c: Exact) {
+  require a.denominator > 0, b.denominator > 0, c.denominator > 0
+
+  claim if not b.is_below(a) and not c.is_below(b) {
+    not c.is_below(a) and a.is_below(c) == (a.is_below(b) or b.is_below(c))
+  }
+
+  prove (c.numerator * a.denominator - a.numerator * c.denominator) * b.denominator
+    == (c.numerator * b.denominator - b.numerator * c.denominator) * a.denominator
+      + (b.numerator * a.denominator - a.numerator * b.denominator) * c.denominator
+}
+
 pub proof fn only_one_is_closest(found: Exact, target: Exact, limit: Int) {
   require target.denominator > 0, found.is_closest(target, limit)
 

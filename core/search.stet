@@ -8,7 +8,8 @@
 part lemmas/search
 
 import ../fractions { Side }
-import ./choice
+import ./allowed { Allowed }
+import ./choice { is_right }
 import ./exact { Exact }
 import ./factors { are_coprime, magnitude }
 import ./ratio { Positive, Ratio, Wide }
@@ -29,6 +30,8 @@ pub type Divisor = i128 where 0 < it <= 1 << 120
 
 // The largest numerator, ignoring its sign, and the largest denominator.
 pub data Limits { top: Positive, bottom: Positive }
+
+pub spec fn Limits.allowed(self) -> Allowed { :terms(@top, @bottom) }
 
 // Whether the numerator is within its limit after these steps. None on the way to a Wide is over
 // the widest limit, and saying so here lets the test be compiled out of `closest`.
@@ -106,17 +109,32 @@ inline fn neighbors(n: Wide, d: Divisor, whole: Wide, limits: Limits) -> Neighbo
 // Returns the closest fraction to n/d on that side whose terms are both within the limits, if there
 // is one.
 pub fn closest_within(n: Wide, d: Divisor, limits: Limits, side: Side) -> Ratio? {
+  spec x = Exact { numerator: n, denominator: d }
+
+  claim is_right(result, limits.allowed(), side, x)
+  claim if result is some(found) { n < 0 or found.numerator >= 0 }
+
   whole = n.floor_div(d)
-  if whole * d == n and whole.abs() <= limits.top { return ratio.whole(whole) }
+  if whole * d == n and whole.abs() <= limits.top {
+    proof allowed.target_is_best(limits.allowed(), ratio.whole(whole).exact(), side, x)
+    return ratio.whole(whole)
+  }
 
   (below, above): (Ratio?, Ratio?) = if whole >= limits.top {
+    proof limit_is_best(limits, ratio.whole(limits.top).exact(), x)
     (ratio.whole(limits.top), none)
   } else if whole < -limits.top {
+    proof limit_is_best(limits, ratio.whole(-limits.top).exact(), x)
     (none, ratio.whole(-limits.top))
   } else {
     Neighbors { left, right, left_gap, .. } = neighbors(n, d, whole, limits)
     proof neighbors_are_reduced(left.exact(), right.exact())
-    if left_gap == 0 { return Ratio(left.top, left.bottom) }
+    if left_gap == 0 {
+      proof allowed.target_is_best(limits.allowed(), left.exact(), side, x)
+      return Ratio(left.top, left.bottom)
+    }
+
+    proof neighbors_are_best(limits, left.exact(), right.exact(), x)
     (Ratio(left.top, left.bottom), Ratio(right.top, right.bottom))
   }
 

@@ -124,6 +124,61 @@ proof fn nothing_is_better(left: Exact, right: Exact, x: Exact, limit: Int, best
   }
 }
 
+// Whatever is strictly between two neighbors is made of at least one of each, so neither of its
+// terms is smaller than their mediant's.
+proof fn nothing_is_between(limits: Limits, left: Exact, right: Exact, other: Exact) {
+  require gap(left, right) == 1, left.denominator > 0, right.denominator > 0
+  require left.numerator >= 0 or right.numerator <= 0
+  require not limits.admit(moved(left, right, 1)), limits.admit(other)
+
+  claim gap(left, other) <= 0 or gap(other, right) <= 0
+
+  made_of_neighbors(left, right, other)
+}
+
+proof fn neighbors_are_best(limits: Limits, left: Exact, right: Exact, x: Exact) {
+  spec way = limits.allowed()
+
+  require surround(left, right, x), gap(left, x) > 0, x.denominator > 0
+  require way.has(left), way.has(right), not limits.admit(moved(left, right, 1))
+
+  claim way.is_best(left, :at_most, x) and way.is_best(right, :at_least, x)
+
+  prove every other: Exact {
+    if way.has(other) {
+      (gap(left, other) <= 0 and other.is_below(x))
+        or (gap(other, right) <= 0 and x.is_below(other))
+    }
+  } by {
+    nothing_is_between(limits, left, right, other)
+    exact.order_carries_over(other, left, x)
+    exact.order_carries_over(x, right, other)
+  }
+
+  allowed.nearest_is_best(way, left, :at_most, x)
+  allowed.nearest_is_best(way, right, :at_least, x)
+}
+
+// Beyond the largest numerator, the nearest is that numerator over 1, and nothing is further out.
+pub proof fn limit_is_best(limits: Limits, end: Exact, x: Exact) {
+  spec way = limits.allowed()
+  spec inward = if end.numerator > 0 { Side.at_most } else { :at_least }
+  spec outward = if end.numerator > 0 { Side.at_least } else { :at_most }
+
+  require end.is_in_lowest_terms(), end.denominator == 1, magnitude(end.numerator) == limits.top
+  require x.denominator > 0, not allowed.is_on(end, outward, x)
+
+  claim way.is_best(end, inward, x) and way.has_none_on(outward, x)
+
+  prove every other: Exact {
+    if way.has(other) {
+      allowed.is_on(other, inward, end) and not allowed.is_on(other, outward, x)
+    }
+  }
+
+  allowed.nearest_is_best(way, end, inward, x)
+}
+
 // What `simplest_positive` keeps true. The two sides are just outside the range, and their terms
 // are no larger than those of its ends.
 spec fn enclose(left: Exact, right: Exact, low: Exact, high: Exact, margin: Int) -> Bool {

@@ -1,0 +1,110 @@
+// What it means for a fraction to be allowed, and to be the one to choose. None of this is
+// compiled.
+
+import ../fractions { Side }
+import ./exact { Exact }
+import ./factors { magnitude }
+
+// The ways to say which fractions are allowed.
+pub spec type Allowed = | terms(Int, Int)
+
+pub spec fn Allowed.has(self, x: Exact) -> Bool {
+  x.is_in_lowest_terms() and match self {
+    :terms(top, bottom) => magnitude(x.numerator) <= top and x.denominator <= bottom
+  }
+}
+
+pub spec fn is_on(x: Exact, side: Side, target: Exact) -> Bool {
+  match side {
+    :closest => true
+    :at_most => not target.is_below(x)
+    :at_least => not x.is_below(target)
+  }
+}
+
+pub spec fn Allowed.has_on(self, x: Exact, side: Side, target: Exact) -> Bool {
+  @has(x) and is_on(x, side, target)
+}
+
+pub spec fn Allowed.has_none_on(self, side: Side, target: Exact) -> Bool {
+  every x: Exact { not @has_on(x, side, target) }
+}
+
+// It's allowed and on that side, and no other that is would be closer, or win a tie.
+pub spec fn Allowed.is_best(self, x: Exact, side: Side, target: Exact) -> Bool {
+  @has_on(x, side, target) and every other: Exact {
+    if @has_on(other, side, target) { x.is_as_good_as(other, target) }
+  }
+}
+
+pub proof fn target_is_best(allowed: Allowed, x: Exact, side: Side, target: Exact) {
+  require target.denominator > 0, allowed.has(x), x.has_value(target.numerator, target.denominator)
+
+  claim allowed.is_best(x, side, target)
+
+  prove every other: Exact {
+    if allowed.has(other) { x.is_as_good_as(other, target) }
+  } by {
+    nearer_is_as_good(x, other, if other.is_below(x) { :at_most } else { :at_least }, target)
+  }
+}
+
+// On one side of the target, the nearer of two fractions is just the higher or the lower.
+pub proof fn nearer_is_as_good(x: Exact, other: Exact, side: Side, target: Exact) {
+  require x.is_in_lowest_terms(), other.is_in_lowest_terms(), target.denominator > 0
+  require side != :closest, is_on(x, side, target), is_on(other, side, x)
+
+  claim x.is_as_good_as(other, target)
+
+  prove (other.numerator * target.denominator - target.numerator * other.denominator)
+      * x.denominator
+    == (x.numerator * target.denominator - target.numerator * x.denominator) * other.denominator
+      + (other.numerator * x.denominator - x.numerator * other.denominator) * target.denominator
+
+  if x.has_value(other.numerator, other.denominator) { exact.one_form_for_each_value(x, other) }
+}
+
+// So a search of one side only has to show that nothing allowed is between its answer and the
+// target.
+pub proof fn nearest_is_best(allowed: Allowed, x: Exact, side: Side, target: Exact) {
+  require target.denominator > 0, side != :closest, allowed.has_on(x, side, target)
+  require every other: Exact {
+    if allowed.has_on(other, side, target) { is_on(other, side, x) }
+  }
+
+  claim allowed.is_best(x, side, target)
+
+  prove every other: Exact {
+    if allowed.has_on(other, side, target) { x.is_as_good_as(other, target) }
+  } by {
+    nearer_is_as_good(x, other, side, target)
+  }
+}
+
+proof fn as_good_carries_over(a: Exact, b: Exact, c: Exact, target: Exact) {
+  require a.denominator > 0, b.denominator > 0, c.denominator > 0
+  require a.is_as_good_as(b, target), b.is_as_good_as(c, target)
+
+  claim a.is_as_good_as(c, target)
+}
+
+// The better of the best on each side is the best of all.
+pub proof fn better_is_best(allowed: Allowed, low: Exact, high: Exact, best: Exact, target: Exact) {
+  require allowed.is_best(low, :at_most, target), allowed.is_best(high, :at_least, target)
+  require best == low or best == high
+  require best.is_as_good_as(low, target), best.is_as_good_as(high, target)
+
+  claim allowed.is_best(best, :closest, target)
+
+  prove every other: Exact {
+    if allowed.has(other) { best.is_as_good_as(other, target) }
+  } by {
+    if other.is_below(target) {
+      prove allowed.has_on(other, :at_most, target)
+      as_good_carries_over(best, low, other, target)
+    } else {
+      prove allowed.has_on(other, :at_least, target)
+      as_good_carries_over(best, high, other, target)
+    }
+  }
+}
