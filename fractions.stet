@@ -397,6 +397,21 @@ pub fn Fraction.closest_to_float(x: F64, max_denominator: T) -> Fraction<T> fail
 // is unsigned.
 pub fn Fraction.closest_to_float_within(x: F64, max_numerator: T, max_denominator: T) -> Fraction<T>
     fails Problem {
+  spec way = Allowed.terms(max_numerator.wide(), max_denominator.wide())
+  spec value = floats.exact_value(x)
+
+  claim if max_numerator.wide() <= 0 or max_denominator.wide() <= 0 {
+    fails :not_positive
+  } else if not x.is_finite() {
+    fails :not_finite
+  } else if succeeds {
+    way.is_best(result.exact(), :closest, value)
+  } else {
+    fails :overflow
+      and T.lowest == 0
+      and any best: Exact { way.is_best(best, :closest, value) and best.numerator < 0 }
+  }
+
   limits = Limits { top: positive(max_numerator), bottom: positive(max_denominator) }
   if not x.is_finite() { fail :not_finite }
   narrow<T>(floats.closest_within(x, limits))

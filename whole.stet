@@ -12,7 +12,9 @@ pub trait Whole: Plain + Key + Shown {
   internal const highest: Wide
 
   internal wide(self) -> Wide uses nothing
-    claim Self.lowest <= result <= Self.highest and Self.lowest <= 0 < Self.highest
+    claim Self.lowest <= result <= Self.highest
+      and Self.lowest <= 0 < Self.highest
+      and (Self.lowest == 0 or Self.lowest < -Self.highest)
 
   internal narrow(number: i128) -> Self uses nothing
     require Self.lowest <= number <= Self.highest

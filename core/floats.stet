@@ -122,13 +122,29 @@ pub fn closest(x: F64, limit: Wide) -> Ratio? {
 // Returns the closest fraction to a finite float's exact value whose terms are both within the
 // limits.
 pub fn closest_within(x: F64, limits: Limits) -> Ratio {
+  spec value = exact_value(x)
+
   proved require x.is_finite()
+  claim limits.allowed().is_best(result.exact(), :closest, value)
 
   match value_of(x) {
-    :terms(numerator, denominator) =>
-      search.closest_within(numerator, denominator, limits, :closest) else never
-    :huge => ratio.whole(if x < 0.0 { -limits.top } else { limits.top })
-    :tiny => ratio.whole(0)
+    :terms(numerator, denominator) => {
+      prove limits.allowed()
+        .has_on(ratio.whole(0).exact(), :closest, Exact { numerator, denominator })
+      found = search.closest_within(numerator, denominator, limits, :closest) else never
+      proof same_value_has_same_best(limits, found.exact(), Exact { numerator, denominator }, value)
+      found
+    }
+    :huge => {
+      end = ratio.whole(if x < 0.0 { -limits.top } else { limits.top })
+      proof sign_is_kept(x)
+      proof search.limit_is_best(limits, end.exact(), value)
+      end
+    }
+    :tiny => {
+      proof zero_is_best(limits, value)
+      ratio.whole(0)
+    }
   }
 }
 

@@ -169,6 +169,7 @@ pub proof fn limit_is_best(limits: Limits, end: Exact, x: Exact) {
   require x.denominator > 0, not allowed.is_on(end, outward, x)
 
   claim way.is_best(end, inward, x) and way.has_none_on(outward, x)
+  claim way.is_best(end, :closest, x)
 
   prove every other: Exact {
     if way.has(other) {
