@@ -299,6 +299,18 @@ pub fn Fraction.closest_within(
 // away.
 pub fn Fraction.closest_measure(self, denominators: [T], side: Side = :closest) -> Fraction<T>
     fails Problem {
+  spec way = Allowed.measures(widened(denominators))
+
+  claim if denominators.any(denominator => denominator.wide() <= 0) {
+    fails :not_positive
+  } else if denominators.is_empty() {
+    fails :nothing_allowed
+  } else if succeeds {
+    way.is_best(result.exact(), side, @exact())
+  } else {
+    fails :overflow and any best: Exact { way.is_best(best, side, @exact()) and not fits<T>(best) }
+  }
+
   at_hand = all_positive(denominators)
   if at_hand.is_empty() { fail :nothing_allowed }
   narrow<T>(measures.closest(@ratio(), at_hand, side) else fail :overflow)
@@ -478,6 +490,12 @@ fn positive<T: Whole>(number: T) -> Positive fails Problem {
 }
 
 fn all_positive<T: Whole>(numbers: [T]) -> List<Positive> fails Problem {
+  claim if numbers.any(number => number.wide() <= 0) {
+    fails :not_positive
+  } else {
+    succeeds and result == widened(numbers)
+  }
+
   numbers.map(number => positive(number))
 }
 
@@ -496,7 +514,7 @@ fn narrow<T: Whole>(answer: Ratio) -> Fraction<T> fails Problem {
   Fraction { numerator: T.narrow(answer.numerator), denominator: T.narrow(answer.denominator) }
 }
 
-// The claims above are written in terms of these two.
+// The claims above are written in terms of these three.
 
 internal spec fn Fraction.exact(self) -> Exact {
   Exact { numerator: @numerator.wide(), denominator: @denominator.wide() }
@@ -504,4 +522,8 @@ internal spec fn Fraction.exact(self) -> Exact {
 
 internal spec fn fits<T: Whole>(terms: Exact) -> Bool {
   T.lowest <= terms.numerator <= T.highest and T.lowest <= terms.denominator <= T.highest
+}
+
+internal spec fn widened<T: Whole>(numbers: [T]) -> [Int] {
+  numbers.map(number => Int(number.wide()))
 }

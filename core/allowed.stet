@@ -6,11 +6,15 @@ import ./exact { Exact }
 import ./factors { magnitude }
 
 // The ways to say which fractions are allowed.
-pub spec type Allowed = | terms(Int, Int)
+pub spec type Allowed =
+  | terms(Int, Int)  // The largest numerator and the largest denominator.
+  | measures([Int])
 
+// A fraction is a multiple of 1/measure when its lowest denominator divides the measure.
 pub spec fn Allowed.has(self, x: Exact) -> Bool {
   x.is_in_lowest_terms() and match self {
     :terms(top, bottom) => magnitude(x.numerator) <= top and x.denominator <= bottom
+    :measures(measures) => any measure in measures { measure % x.denominator == 0 }
   }
 }
 
@@ -47,6 +51,16 @@ pub proof fn target_is_best(allowed: Allowed, x: Exact, side: Side, target: Exac
   } by {
     nearer_is_as_good(x, other, if other.is_below(x) { :at_most } else { :at_least }, target)
   }
+}
+
+pub proof fn side_carries_over(a: Exact, b: Exact, c: Exact, side: Side) {
+  require a.denominator > 0, b.denominator > 0, c.denominator > 0
+  require is_on(a, side, b), is_on(b, side, c)
+
+  claim is_on(a, side, c)
+
+  exact.order_carries_over(a, b, c)
+  exact.order_carries_over(c, b, a)
 }
 
 // On one side of the target, the nearer of two fractions is just the higher or the lower.

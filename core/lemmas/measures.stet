@@ -1,0 +1,160 @@
+// Why rounding to each measure is enough, and why the target's whole number can be set aside.
+
+part of measures
+
+spec fn count_of(x: Exact, measure: Int, side: Side) -> Int {
+  rounded(x.numerator * measure, x.denominator, if side == :at_most { :floor } else { :ceiling })
+}
+
+// The measure's nearest multiple on that side of x.
+spec fn multiple(x: Exact, measure: Int, side: Side) -> Exact {
+  lowest_terms(count_of(x, measure, side), measure)
+}
+
+proof fn count_is_nearest(x: Exact, measure: Int, side: Side) {
+  spec error = count_of(x, measure, side) * x.denominator - x.numerator * measure
+
+  require x.denominator > 0
+
+  claim if side == :at_most { -x.denominator < error <= 0 } else { 0 <= error < x.denominator }
+}
+
+proof fn multiple_is_allowed(x: Exact, measure: Int, side: Side) {
+  spec found = multiple(x, measure, side)
+
+  require magnitude(x.numerator) < x.denominator, measure > 0, side != :closest
+
+  claim found.is_in_lowest_terms() and measure % found.denominator == 0 and is_on(found, side, x)
+  claim magnitude(found.numerator) <= found.denominator <= measure
+
+  count = count_of(x, measure, side)
+  count_is_nearest(x, measure, side)
+  exact.lowest_terms_are_right(count, measure)
+  factors.equal_terms_are_multiples(found.numerator, found.denominator, count, measure)
+  allowed.side_carries_over(found, Exact { numerator: count, denominator: measure }, x, side)
+  prove magnitude(count) <= measure
+}
+
+proof fn no_multiple_is_nearer(x: Exact, measure: Int, side: Side, other: Exact) {
+  require x.denominator > 0, measure > 0, side != :closest
+  require other.denominator > 0, measure % other.denominator == 0, is_on(other, side, x)
+
+  claim is_on(other, side, multiple(x, measure, side))
+
+  nearest = Exact { numerator: count_of(x, measure, side), denominator: measure }
+  same = Exact { numerator: other.numerator * (measure / other.denominator), denominator: measure }
+  count_is_nearest(x, measure, side)
+  exact.lowest_terms_are_right(nearest.numerator, measure)
+  prove same.has_value(other.numerator, other.denominator)
+  allowed.side_carries_over(same, other, x, side)
+  prove if side == :at_most {
+    same.numerator <= nearest.numerator
+  } else {
+    same.numerator >= nearest.numerator
+  }
+
+  allowed.side_carries_over(other, same, nearest, side)
+  allowed.side_carries_over(other, nearest, multiple(x, measure, side), side)
+}
+
+proof fn nearest_multiple_is_best(measures: [Positive], best: Exact, side: Side, x: Exact) {
+  spec way = Allowed.measures(measures)
+
+  require magnitude(x.numerator) < x.denominator, side != :closest, way.has_on(best, side, x)
+  require every k in 0..measures.size { is_on(multiple(x, measures[k], side), side, best) }
+
+  claim way.is_best(best, side, x)
+
+  prove every other: Exact {
+    if way.has_on(other, side, x) { is_on(other, side, best) }
+  } by {
+    if measures.find_where(measure => measure % other.denominator == 0) is some(k) {
+      multiple_is_allowed(x, measures[k], side)
+      no_multiple_is_nearer(x, measures[k], side, other)
+      allowed.side_carries_over(other, multiple(x, measures[k], side), best, side)
+    }
+  }
+
+  allowed.nearest_is_best(way, best, side, x)
+}
+
+spec fn shifted(x: Exact, whole: Int) -> Exact {
+  Exact { numerator: x.numerator + whole * x.denominator, denominator: x.denominator }
+}
+
+proof fn part_is_left(x: Exact, whole: Int, part: Exact) {
+  require x.is_in_lowest_terms(), whole == x.numerator / x.denominator
+  require part == lowest_terms(x.numerator % x.denominator, x.denominator)
+
+  claim x == shifted(part, whole) and magnitude(part.numerator) < part.denominator
+  claim (whole >= 0 and part.numerator >= 0) or (whole <= 0 and part.numerator <= 0)
+
+  factors.adding_a_multiple_keeps_coprime(x.numerator, x.denominator, -whole)
+  exact.found_lowest_terms(shifted(x, -whole), x.numerator % x.denominator, x.denominator)
+}
+
+proof fn shift_keeps_side(measures: [Positive], a: Exact, side: Side, x: Exact, whole: Int) {
+  spec way = Allowed.measures(measures)
+
+  require way.has_on(a, side, x)
+
+  claim way.has_on(shifted(a, whole), side, shifted(x, whole))
+
+  factors.adding_a_multiple_keeps_coprime(a.numerator, a.denominator, whole)
+}
+
+// A shift keeps every distance and denominator. Of two that tie with the same denominator, x is
+// their midpoint, so the one toward 0 stays so as long as x keeps its sign.
+proof fn shift_keeps_better(a: Exact, b: Exact, x: Exact, whole: Int) {
+  require a.denominator > 0, b.denominator > 0, x.denominator > 0, a.is_as_good_as(b, x)
+  require (whole >= 0 and x.numerator >= 0) or (whole <= 0 and x.numerator <= 0)
+  require x.numerator != 0 or a.numerator == 0
+
+  claim shifted(a, whole).is_as_good_as(shifted(b, whole), shifted(x, whole))
+
+  prove shifted(a, whole).is_closer(shifted(b, whole), shifted(x, whole)) == a.is_closer(b, x)
+  prove shifted(b, whole).is_closer(shifted(a, whole), shifted(x, whole)) == b.is_closer(a, x)
+
+  if not a.is_closer(b, x) and a.denominator == b.denominator and a != b {
+    prove (a.numerator + b.numerator) * x.denominator == 2 * x.numerator * a.denominator
+    prove if x.numerator > 0 {
+      a.numerator + b.numerator > 0
+    } else {
+      a.numerator + b.numerator < 0
+    }
+  }
+}
+
+proof fn whole_goes_back(measures: [Positive], best: Exact, side: Side, part: Exact, whole: Int) {
+  spec way = Allowed.measures(measures)
+  spec sum = Exact { numerator: whole, denominator: 1 }.plus(best)
+
+  require part.denominator > 0, way.is_best(best, side, part)
+  require (whole >= 0 and part.numerator >= 0) or (whole <= 0 and part.numerator <= 0)
+
+  claim way.is_best(sum, side, shifted(part, whole))
+
+  shift_keeps_side(measures, best, side, part, whole)
+  exact.found_lowest_terms(
+    shifted(best, whole),
+    whole * best.denominator + best.numerator,
+    best.denominator,
+  )
+  prove sum == shifted(best, whole)
+  if part.numerator == 0 {
+    factors.coprime_by_sum(0, 1, 0, 1)
+    prove way.has_on(Exact { numerator: 0, denominator: 1 }, side, part)
+    prove best.numerator == 0
+  }
+
+  prove every other: Exact {
+    if way.has_on(other, side, shifted(part, whole)) {
+      sum.is_as_good_as(other, shifted(part, whole))
+    }
+  } by {
+    shift_keeps_side(measures, other, side, shifted(part, whole), -whole)
+    prove shifted(shifted(part, whole), -whole) == part
+      and shifted(shifted(other, -whole), whole) == other
+    shift_keeps_better(best, shifted(other, -whole), part, whole)
+  }
+}
