@@ -7,7 +7,7 @@ must terminate
 
 part whole
 
-import ./core/allowed { Allowed }
+import ./core/allowed { Allowed, is_smallest_pair }
 import ./core/exact { Exact, lowest_terms }
 import ./core/factors { are_coprime }
 import ./core/floats
@@ -323,6 +323,17 @@ pub data Wheels<T: Whole> { top: T, bottom: T }
 // smallest. A count serves as both only if it's listed twice. It never overflows. It tries every
 // pair, so the time grows with the square of the list's size.
 pub fn Fraction.closest_wheels(self, teeth: [T], side: Side = :closest) -> Wheels<T> fails Problem {
+  spec way = Allowed.wheels(widened(teeth))
+
+  claim if teeth.any(count => count.wide() <= 0) {
+    fails :not_positive
+  } else if succeeds {
+    way.is_best(lowest_terms(result.top.wide(), result.bottom.wide()), side, @exact())
+      and is_smallest_pair(widened(teeth), result.top.wide(), result.bottom.wide())
+  } else {
+    fails :nothing_allowed and way.has_none_on(side, @exact())
+  }
+
   pair = wheels.closest(@ratio(), all_positive(teeth), side) else fail :nothing_allowed
   Wheels { top: T.narrow(pair.top), bottom: T.narrow(pair.bottom) }
 }

@@ -9,12 +9,31 @@ import ./factors { magnitude }
 pub spec type Allowed =
   | terms(Int, Int)  // The largest numerator and the largest denominator.
   | measures([Int])
+  | wheels([Int])
 
 // A fraction is a multiple of 1/measure when its lowest denominator divides the measure.
 pub spec fn Allowed.has(self, x: Exact) -> Bool {
   x.is_in_lowest_terms() and match self {
     :terms(top, bottom) => magnitude(x.numerator) <= top and x.denominator <= bottom
     :measures(measures) => any measure in measures { measure % x.denominator == 0 }
+    :wheels(teeth) => any i in 0..teeth.size {
+      any j in 0..teeth.size { i != j and x.has_value(teeth[i], teeth[j]) }
+    }
+  }
+}
+
+// These are the counts of two different wheels, and no two with the same ratio are smaller.
+pub spec fn is_smallest_pair(teeth: [Int], top: Int, bottom: Int) -> Bool {
+  is_pair(teeth, top, bottom) and every i in 0..teeth.size {
+    every j in 0..teeth.size {
+      if i != j and top * teeth[j] == teeth[i] * bottom { top <= teeth[i] and bottom <= teeth[j] }
+    }
+  }
+}
+
+pub spec fn is_pair(teeth: [Int], top: Int, bottom: Int) -> Bool {
+  any i in 0..teeth.size {
+    any j in 0..teeth.size { i != j and teeth[i] == top and teeth[j] == bottom }
   }
 }
 

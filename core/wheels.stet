@@ -1,7 +1,11 @@
 // Chooses two of the wheels at hand, by trying every pair.
 
+part lemmas/wheels
+
 import ../fractions { Side }
+import ./allowed { Allowed, is_on, is_pair, is_smallest_pair }
 import ./choice
+import ./exact { Exact, lowest_terms }
 import ./ratio { Positive, Ratio }
 
 // Two counts of teeth. They aren't reduced, since 60 over 20 isn't the same pair as 30 over 10.
@@ -9,18 +13,38 @@ pub data Pair { top: Positive, bottom: Positive }
 
 // Returns the smallest pair whose ratio is the closest on that side, if there is one.
 pub fn closest(target: Ratio, teeth: [Positive], side: Side) -> Pair? {
+  claim is_right(result, teeth, side, target.exact())
+
   below = nearest(target, teeth, :at_most)
   above = nearest(target, teeth, :at_least)
   chosen = choice.pick(reduced(below), reduced(above), target.numerator, target.denominator, side)
+  prove choice.is_right(chosen, Allowed.wheels(teeth), side, target.exact())
   if chosen == reduced(below) { below } else { above }
 }
 
 // On one side, the nearer of two ratios is just the higher or the lower, so no distance is needed.
 fn nearest(target: Ratio, teeth: [Positive], side: Side) -> Pair? {
+  spec x = target.exact()
+
+  proved require side != :closest
+  claim is_right(result, teeth, side, x)
+
   outward = if side == :at_most { -1 } else { 1 }
   var best: Pair? = none
   for top_at, top in teeth {
+    invariant is_candidate(best, teeth, side, x)
+    invariant every i in 0..top_at {
+      every j in 0..teeth.size { i == j or covers(best, teeth[i], teeth[j], side, x) }
+    }
+
     for bottom_at, bottom in teeth {
+      invariant is_candidate(best, teeth, side, x)
+      invariant every i in 0..top_at {
+        every j in 0..teeth.size { i == j or covers(best, teeth[i], teeth[j], side, x) }
+      }
+
+      invariant every j in 0..bottom_at { top_at == j or covers(best, top, teeth[j], side, x) }
+
       if top_at == bottom_at { continue }
       if ratio.compare(top, bottom, target.numerator, target.denominator) == -outward { continue }
       if best is some(so_far) {
@@ -28,11 +52,23 @@ fn nearest(target: Ratio, teeth: [Positive], side: Side) -> Pair? {
         if order == outward or (order == 0 and bottom >= so_far.bottom) { continue }
       }
 
+      proof better_covers_more(best, Pair { top, bottom }, side, x)
       best = Pair { top, bottom }
     }
   }
 
+  proof covering_all_is_right(best, teeth, side, x)
   best
 }
 
 fn reduced(pair: Pair?) -> Ratio? { pair.map(found => ratio.reduce(found.top, found.bottom)) }
+
+// What was found is the smallest pair with the best ratio. If nothing was, nothing is allowed.
+pub spec fn is_right(found: Pair?, teeth: [Positive], side: Side, target: Exact) -> Bool {
+  if found is some(pair) {
+    Allowed.wheels(teeth).is_best(lowest_terms(pair.top, pair.bottom), side, target)
+      and is_smallest_pair(teeth, pair.top, pair.bottom)
+  } else {
+    Allowed.wheels(teeth).has_none_on(side, target)
+  }
+}
