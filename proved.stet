@@ -1,11 +1,12 @@
 // The claims in fractions.stet rest on a few definitions, and would share any mistake in them. So
 // these say what a user relies on without them. The package's users can't import this file.
 
+import ./core/allowed { Allowed }
 import ./core/exact { Exact, lowest_terms }
 import ./core/factors
 import ./core/floats { exact_value }
 import ./core/notation { meaning, spells }
-import ./fractions { Fraction, Problem, Whole, fits }
+import ./fractions { Fraction, Problem, Side, Whole, fits }
 
 pub proof fn equal_fractions_have_the_same_terms<T: Whole>(a: Fraction<T>, b: Fraction<T>) {
   require a.numerator.wide() * b.denominator.wide() == b.numerator.wide() * a.denominator.wide()
@@ -58,6 +59,68 @@ pub proof fn division_multiplies_crosswise<T: Whole>(a: Fraction<T>, b: Fraction
     x.numerator * y.denominator,
     x.denominator * y.numerator,
   )
+}
+
+// The claims on allowed fractions only speak of lowest terms. But whatever can be made, in any
+// terms, counts as allowed, so none of it is overlooked.
+pub proof fn whatever_can_be_made_is_allowed(top: Int, bottom: Int, limit: Int, listed: [Int]) {
+  spec made = lowest_terms(top, bottom)
+
+  require bottom > 0
+
+  claim if -limit <= top <= limit { Allowed.terms(limit, bottom).has(made) }
+  claim if listed.has(bottom) { Allowed.measures(listed).has(made) }
+  claim if allowed.is_pair(listed, top, bottom) { Allowed.wheels(listed).has(made) }
+
+  exact.lowest_terms_are_right(top, bottom)
+  factors.equal_terms_are_multiples(made.numerator, made.denominator, top, bottom)
+}
+
+// And measures allow nothing else: it's a whole count of just one of them.
+pub proof fn what_is_allowed_can_be_measured(x: Exact, measures: [Int]) {
+  require Allowed.measures(measures).has(x)
+
+  claim any measure in measures {
+    x.has_value(x.numerator * (measure / x.denominator), measure)
+  }
+}
+
+// Only one fraction is the best. So when one that's the best doesn't fit, no answer would have.
+pub proof fn only_one_is_best(way: Allowed, a: Exact, b: Exact, side: Side, target: Exact) {
+  require target.denominator > 0, way.is_best(a, side, target), way.is_best(b, side, target)
+  require if way is :wheels(teeth) {
+    every count in teeth { count > 0 }
+  }
+
+  claim a == b
+
+  prove a.is_as_good_as(b, target) and b.is_as_good_as(a, target)
+
+  if a != b {
+    // They could only be x and -x, with a target of 0, which is then allowed too.
+    prove a.denominator == b.denominator and a.numerator == -b.numerator and target.numerator == 0
+    factors.coprime_by_sum(0, 1, 0, 1)
+    prove way.has_on(Exact { numerator: 0, denominator: 1 }, side, target)
+  }
+}
+
+// These make the real calls, and judge their answers by the real comparison.
+
+fn picture_stays_in_its_frame<T: Whole>(frame: Fraction<T>, limit: T) -> Bool fails Problem {
+  claim if succeeds { result }
+  claim if frame.sign() >= 0 and limit.wide() > 0 { succeeds }
+
+  proof whatever_can_be_made_is_allowed(0, 1, limit.wide(), [])
+  prove Allowed.terms(limit.wide(), limit.wide())
+      .has_on(lowest_terms(0, 1), :closest, frame.exact())
+    or limit.wide() <= 0
+  not frame.is_less_than(frame.closest_within(limit, limit, :at_most))
+}
+
+fn salt_is_never_left_out<T: Whole>(salt: Fraction<T>, spoons: [T]) -> Fraction<T> fails Problem {
+  claim if succeeds and salt.sign() > 0 { result.sign() > 0 }
+
+  salt.closest_measure(spoons, :at_least)
 }
 
 // These print a fraction and read it back with the real calls. They're private, so that they're
@@ -151,5 +214,6 @@ fn use_everything<T: Whole>(number: T) fails Problem {
   _ = (x.convert<u8>(), x.convert<u16>(), x.convert<u32>(), x.convert<u64>())
   _ = (Fraction<T>.from_float(x.to_float()), Fraction.closest_to_float(0.5, number))
   _ = (Fraction<T>.parse("{x}"), x.to_decimal(1), x.to_fixed(1, :up), x.to_mixed())
+  _ = (picture_stays_in_its_frame(x, number), salt_is_never_left_out(x, [number]))
   _ = (text_reads_back(x), mixed_number_reads_back(x), decimal_reads_back(x, 1))
 }
