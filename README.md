@@ -30,12 +30,13 @@ demo/main.stet is a longer program, which scales a recipe, chooses gears and res
 |-|-|
 | Make one | `Fraction(3, 4)`, `Fraction.whole(2)`, or `x.convert<u8>()` from another integer type |
 | Read text exactly | `Fraction<T>.parse(text)`, which takes `-3/4`, `1 1/2`, `0.75`, `2.5e-3` and `0.1(6)` |
-| Start from a float | `Fraction.closest_to_float(x, max_denominator)`, or `Fraction<T>.from_float(x)` for its exact binary value |
+| Start from a float | `Fraction.closest_to_float(x, max_denominator)`, `Fraction.closest_to_float_within(x, max_numerator, max_denominator)`, or `Fraction<T>.from_float(x)` for its exact binary value |
 | Look at one | `numerator`, `denominator`, `sign()`, `is_whole()` |
 | Compare | `==`, `is_less_than(other)`, and `compare(other)`, which gives -1, 0 or 1 |
 | Calculate | `add`, `sub`, `mul`, `div`, `neg`, `abs`, `reciprocal` |
 | Round | `round(rule)` to a whole number, `round_to(denominator, rule)`, and `scale(amount, rule)` for a fraction of a whole number |
 | Approximate | `closest(max_denominator)` |
+| Choose one that can be made | `closest_within(max_numerator, max_denominator)`, `closest_measure(denominators)`, `closest_wheels(teeth)`, as below |
 | Find the simplest between two | `a.simplest_between(b)`, or `a.simplest_between(b, :included)` to count the ends |
 | Print | `"{x}"`, `to_mixed()`, `to_decimal(max_places)` with its cycle in parentheses, `to_fixed(places, rule)` |
 | Get the nearest float | `to_float()` |
@@ -46,6 +47,35 @@ A decimal's cycle can be nearly as long as the denominator is large, which is wh
 
 A space between digits marks a mixed number, so take out any that group thousands before you call `parse`. It refuses "1 500/3" and "1 024/768", but "1 500/769" is one and a part.
 
+## Choosing a fraction that can be made
+There are three ways to say which fractions are allowed. Each gives the allowed one that's closest to a target.
+
+```stet
+import local/fractions { Fraction }
+
+fn main() {
+  // Both terms limited, ignoring the sign.
+  pi = Fraction<Int>.parse("3.14159265")
+  Console.print("{pi.closest_within(127, 127)}")  // 22/7
+  Console.print("{pi.closest_within(127, 127, :at_most)}")  // 113/36
+  Console.print("{Fraction<u8>.closest_to_float_within(3.14159, 255, 255)}")  // 245/78
+
+  // Measures at hand: any number of halves, of thirds or of quarters, but not a mix.
+  Console.print("{Fraction(17, 10).closest_measure([2, 3, 4])}")  // 5/3
+  Console.print("{Fraction(1, 10).closest_measure([2, 3, 4], :at_least)}")  // 1/4
+
+  // Wheels at hand: any one over any other. List a count twice if you have two.
+  wheels = Fraction.whole(3).closest_wheels([20, 30, 40, 45, 60, 127])
+  Console.print("{wheels.top} and {wheels.bottom}")  // 60 and 20
+}
+```
+
+The last argument is a side: `:closest`, which is the default, `:at_most` or `:at_least`. Sides go by the number line, so -1/2 is at most -1/3. A float takes no side, since the float 0.1 isn't quite 1/10. A tie goes to the smaller denominator in lowest terms, and then toward 0. Of wheels with the same ratio, you get the smallest.
+
+A limit or a listed number of 0 or less fails with `:not_positive`. If nothing is allowed on that side, as with no measures or fewer than two wheels, the call fails with `:nothing_allowed`.
+
+`closest_wheels` tries every pair. That takes about a hundredth of a second for 1,000 wheels, and a hundred times as long for ten times as many.
+
 ## What's proved
 These hold for all eight integer types, and for every input, so long as the call doesn't run out of memory.
 - Every fraction is in lowest terms, so equal fractions have the same numerator and the same positive denominator.
@@ -55,6 +85,9 @@ These hold for all eight integer types, and for every input, so long as the call
 - `to_fixed` follows the rule too. It prints exactly the places that you ask for, and a minus sign only if the rounded number is below 0.
 - `closest` keeps to the denominator limit, and no fraction within the limit is closer. A tie goes to the smaller denominator, and then toward 0. It never overflows.
 - `closest_to_float` does the same for any finite float, however large or small, and overflows only if that closest fraction doesn't fit. `from_float` gives a finite float's exact value, and overflows only if that doesn't fit.
+- `closest_within`, `closest_measure` and `closest_wheels` give a fraction that you allowed, on the side that you asked for. No allowed fraction on that side is closer, and ties go as for `closest`. They fail with `:not_positive` exactly when a limit or a listed number is 0 or less, and with `:nothing_allowed` only when that's true.
+- Of those three, only `closest_measure` can overflow, and only if the closest doesn't fit. `closest_wheels` gives the counts of two different wheels in your list, and no two there with that ratio are smaller.
+- `closest_to_float_within` gives the closest fraction within both limits to any finite float. It overflows only if that's negative and the type is unsigned.
 - `simplest_between` gives a fraction that's between the two, and no other there has a smaller denominator or a numerator nearer to 0. It fails only if no fraction of the type is between them.
 - `parse` gives exactly the number that's written. It fails only if the text isn't a number, divides by zero or has lowest terms that don't fit, and it says which.
 - `to_decimal` prints the exact decimal, and no other decimal for that fraction has fewer places. It fails exactly when every one has more than `max_places`.
@@ -70,6 +103,7 @@ These hold for all eight integer types, and for every input, so long as the call
 - Which of the texts for a value is printed, such as "1 1/2" and not "3/2" from `to_mixed`, or "0.5" and not ".5" from `to_decimal`.
 - That a numerator with a space in its thousands is refused, unless the text is also how a mixed number is written.
 - That `<` and `sorted` on fractions don't compile, since they would compare the numerators first.
+- That the order of a list of measures or wheels doesn't matter, and that 1,000 wheels take under a second.
 - That `to_float` gives the nearest float, and 0.0 for 0.
 - That a fraction comes back the same through JSON.
 - The words of each `Problem`.
