@@ -73,7 +73,6 @@ pub proof fn whatever_can_be_made_is_allowed(top: Int, bottom: Int, limit: Int, 
   claim if allowed.is_pair(listed, top, bottom) { Allowed.wheels(listed).has(made) }
 
   exact.lowest_terms_are_right(top, bottom)
-  factors.equal_terms_are_multiples(made.numerator, made.denominator, top, bottom)
 }
 
 // And measures allow nothing else: it's a whole count of just one of them.
@@ -100,7 +99,6 @@ pub proof fn only_one_is_best(way: Allowed, a: Exact, b: Exact, side: Side, targ
     // They could only be x and -x, with a target of 0, which is then allowed too.
     prove a.denominator == b.denominator and a.numerator == -b.numerator and target.numerator == 0
     factors.coprime_by_sum(0, 1, 0, 1)
-    prove way.has_on(Exact { numerator: 0, denominator: 1 }, side, target)
   }
 }
 
@@ -110,10 +108,6 @@ fn picture_stays_in_its_frame<T: Whole>(frame: Fraction<T>, limit: T) -> Bool fa
   claim if succeeds { result }
   claim if frame.sign() >= 0 and limit.wide() > 0 { succeeds }
 
-  proof whatever_can_be_made_is_allowed(0, 1, limit.wide(), [])
-  prove Allowed.terms(limit.wide(), limit.wide())
-      .has_on(lowest_terms(0, 1), :closest, frame.exact())
-    or limit.wide() <= 0
   not frame.is_less_than(frame.closest_within(limit, limit, :at_most))
 }
 

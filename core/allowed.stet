@@ -77,9 +77,6 @@ pub proof fn side_carries_over(a: Exact, b: Exact, c: Exact, side: Side) {
   require is_on(a, side, b), is_on(b, side, c)
 
   claim is_on(a, side, c)
-
-  exact.order_carries_over(a, b, c)
-  exact.order_carries_over(c, b, a)
 }
 
 // On one side of the target, the nearer of two fractions is just the higher or the lower.
@@ -88,11 +85,6 @@ pub proof fn nearer_is_as_good(x: Exact, other: Exact, side: Side, target: Exact
   require side != :closest, is_on(x, side, target), is_on(other, side, x)
 
   claim x.is_as_good_as(other, target)
-
-  prove (other.numerator * target.denominator - target.numerator * other.denominator)
-      * x.denominator
-    == (x.numerator * target.denominator - target.numerator * x.denominator) * other.denominator
-      + (other.numerator * x.denominator - x.numerator * other.denominator) * target.denominator
 
   if x.has_value(other.numerator, other.denominator) { exact.one_form_for_each_value(x, other) }
 }
@@ -114,13 +106,6 @@ pub proof fn nearest_is_best(allowed: Allowed, x: Exact, side: Side, target: Exa
   }
 }
 
-proof fn as_good_carries_over(a: Exact, b: Exact, c: Exact, target: Exact) {
-  require a.denominator > 0, b.denominator > 0, c.denominator > 0
-  require a.is_as_good_as(b, target), b.is_as_good_as(c, target)
-
-  claim a.is_as_good_as(c, target)
-}
-
 // The better of the best on each side is the best of all.
 pub proof fn better_is_best(allowed: Allowed, low: Exact, high: Exact, best: Exact, target: Exact) {
   require allowed.is_best(low, :at_most, target), allowed.is_best(high, :at_least, target)
@@ -128,16 +113,4 @@ pub proof fn better_is_best(allowed: Allowed, low: Exact, high: Exact, best: Exa
   require best.is_as_good_as(low, target), best.is_as_good_as(high, target)
 
   claim allowed.is_best(best, :closest, target)
-
-  prove every other: Exact {
-    if allowed.has(other) { best.is_as_good_as(other, target) }
-  } by {
-    if other.is_below(target) {
-      prove allowed.has_on(other, :at_most, target)
-      as_good_carries_over(best, low, other, target)
-    } else {
-      prove allowed.has_on(other, :at_least, target)
-      as_good_carries_over(best, high, other, target)
-    }
-  }
 }

@@ -48,6 +48,8 @@ fn is_low_better(low: Ratio, high: Ratio, n: Wide, d: Divisor) -> Bool {
   ends =
     product(low.numerator, high.denominator, d).add(product(high.numerator, low.denominator, d))
   twice = product(2 * n, low.denominator, high.denominator)
+
+  // The lower is the closer just when n/d is below their midpoint.
   proof midpoint_decides(low.exact(), high.exact(), x, ends.value(), twice.value())
   order = ends.compare(twice)
   if order != 0 { return order > 0 }

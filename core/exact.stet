@@ -136,10 +136,6 @@ pub proof fn order_carries_over(a: Exact, b: Exact, c: Exact) {
   claim if not b.is_below(a) and not c.is_below(b) {
     not c.is_below(a) and a.is_below(c) == (a.is_below(b) or b.is_below(c))
   }
-
-  prove (c.numerator * a.denominator - a.numerator * c.denominator) * b.denominator
-    == (c.numerator * b.denominator - b.numerator * c.denominator) * a.denominator
-      + (b.numerator * a.denominator - a.numerator * b.denominator) * c.denominator
 }
 
 pub proof fn only_one_is_closest(found: Exact, target: Exact, limit: Int) {

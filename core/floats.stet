@@ -129,15 +129,12 @@ pub fn closest_within(x: F64, limits: Limits) -> Ratio {
 
   match value_of(x) {
     :terms(numerator, denominator) => {
-      prove limits.allowed()
-        .has_on(ratio.whole(0).exact(), :closest, Exact { numerator, denominator })
       found = search.closest_within(numerator, denominator, limits, :closest) else never
       proof same_value_has_same_best(limits, found.exact(), Exact { numerator, denominator }, value)
       found
     }
     :huge => {
       end = ratio.whole(if x < 0.0 { -limits.top } else { limits.top })
-      proof sign_is_kept(x)
       proof search.limit_is_best(limits, end.exact(), value)
       end
     }

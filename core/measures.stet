@@ -44,7 +44,6 @@ fn nearest(part: Ratio, measures: [Positive], side: Side) -> Ratio {
 
   (rule, outward) = if side == :at_most { (Round.floor, -1) } else { (Round.ceiling, 1) }
   var best = ratio.whole(outward)
-  prove measures[0] % best.denominator == 0
   for at, measure in measures {
     invariant way.has_on(best.exact(), side, part.exact())
     invariant every k in 0..at {
@@ -59,12 +58,6 @@ fn nearest(part: Ratio, measures: [Positive], side: Side) -> Ratio {
         is_on(multiple(part.exact(), measures[k], side), side, candidate.exact())
       } by {
         multiple_is_allowed(part.exact(), measures[k], side)
-        allowed.side_carries_over(
-          multiple(part.exact(), measures[k], side),
-          best.exact(),
-          candidate.exact(),
-          side,
-        )
       }
 
       best = candidate

@@ -34,7 +34,6 @@ pub fn Ratio.new(numerator: Wide, denominator: Wide) -> Ratio {
 pub fn whole(number: Wide) -> Ratio {
   claim result.numerator == number and result.denominator == 1
 
-  proof factors.coprime_by_sum(number, 1, 0, 1)
   Ratio(number, 1)
 }
 

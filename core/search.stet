@@ -76,7 +76,6 @@ inline fn neighbors(n: Wide, d: Divisor, whole: Wide, limits: Limits) -> Neighbo
     or not limits.admit(moved(result.left.exact(), result.right.exact(), 1))
   claim terminates
 
-  proof whole_numbers_surround(whole, x)
   var left = Terms { top: whole, bottom: 1 }, right = Terms { top: whole + 1, bottom: 1 }
   var left_gap = n - whole * d, right_gap = d - left_gap
   while left_gap > 0
@@ -129,10 +128,7 @@ pub fn closest_within(n: Wide, d: Divisor, limits: Limits, side: Side) -> Ratio?
   } else {
     Neighbors { left, right, left_gap, .. } = neighbors(n, d, whole, limits)
     proof neighbors_are_reduced(left.exact(), right.exact())
-    if left_gap == 0 {
-      proof allowed.target_is_best(limits.allowed(), left.exact(), side, x)
-      return Ratio(left.top, left.bottom)
-    }
+    if left_gap == 0 { return Ratio(left.top, left.bottom) }
 
     proof neighbors_are_best(limits, left.exact(), right.exact(), x)
     (Ratio(left.top, left.bottom), Ratio(right.top, right.bottom))

@@ -32,13 +32,15 @@ fn nearest(target: Ratio, teeth: [Positive], side: Side) -> Pair? {
   outward = if side == :at_most { -1 } else { 1 }
   var best: Pair? = none
   for top_at, top in teeth {
+    // The best so far is a listed pair on that side.
     invariant is_candidate(best, teeth, side, x)
+
+    // No pair that's been tried is better.
     invariant every i in 0..top_at {
       every j in 0..teeth.size { i == j or covers(best, teeth[i], teeth[j], side, x) }
     }
 
     for bottom_at, bottom in teeth {
-      invariant is_candidate(best, teeth, side, x)
       invariant every i in 0..top_at {
         every j in 0..teeth.size { i == j or covers(best, teeth[i], teeth[j], side, x) }
       }

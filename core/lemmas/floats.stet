@@ -90,14 +90,6 @@ proof fn zero_is_best(limits: Limits, x: Exact) {
   claim limits.allowed().is_best(zero, :closest, x)
 
   zero_is_closest(x, limits.bottom)
-  factors.coprime_by_sum(0, 1, 0, 1)
-  exact.found_lowest_terms(zero, 0, 1)
-}
-
-proof fn sign_is_kept(x: F64) {
-  require x.is_finite(), exact_value(x).numerator != 0
-
-  claim (x < 0.0) == (exact_value(x).numerator < 0)
 }
 
 proof fn same_value_has_same_best(limits: Limits, found: Exact, x: Exact, same: Exact) {
@@ -109,9 +101,7 @@ proof fn same_value_has_same_best(limits: Limits, found: Exact, x: Exact, same: 
   prove every other: Exact {
     if limits.allowed().has(other) { found.is_as_good_as(other, same) }
   } by {
-    prove limits.allowed().has_on(other, :closest, x)
     same_value_has_same_closer(found, other, x, same)
-    same_value_has_same_closer(other, found, x, same)
   }
 }
 

@@ -11,14 +11,6 @@ spec fn multiple(x: Exact, measure: Int, side: Side) -> Exact {
   lowest_terms(count_of(x, measure, side), measure)
 }
 
-proof fn count_is_nearest(x: Exact, measure: Int, side: Side) {
-  spec error = count_of(x, measure, side) * x.denominator - x.numerator * measure
-
-  require x.denominator > 0
-
-  claim if side == :at_most { -x.denominator < error <= 0 } else { 0 <= error < x.denominator }
-}
-
 proof fn multiple_is_allowed(x: Exact, measure: Int, side: Side) {
   spec found = multiple(x, measure, side)
 
@@ -28,10 +20,8 @@ proof fn multiple_is_allowed(x: Exact, measure: Int, side: Side) {
   claim magnitude(found.numerator) <= found.denominator <= measure
 
   count = count_of(x, measure, side)
-  count_is_nearest(x, measure, side)
   exact.lowest_terms_are_right(count, measure)
   factors.equal_terms_are_multiples(found.numerator, found.denominator, count, measure)
-  allowed.side_carries_over(found, Exact { numerator: count, denominator: measure }, x, side)
   prove magnitude(count) <= measure
 }
 
@@ -43,18 +33,10 @@ proof fn no_multiple_is_nearer(x: Exact, measure: Int, side: Side, other: Exact)
 
   nearest = Exact { numerator: count_of(x, measure, side), denominator: measure }
   same = Exact { numerator: other.numerator * (measure / other.denominator), denominator: measure }
-  count_is_nearest(x, measure, side)
   exact.lowest_terms_are_right(nearest.numerator, measure)
-  prove same.has_value(other.numerator, other.denominator)
   allowed.side_carries_over(same, other, x, side)
-  prove if side == :at_most {
-    same.numerator <= nearest.numerator
-  } else {
-    same.numerator >= nearest.numerator
-  }
 
   allowed.side_carries_over(other, same, nearest, side)
-  allowed.side_carries_over(other, nearest, multiple(x, measure, side), side)
 }
 
 proof fn nearest_multiple_is_best(measures: [Positive], best: Exact, side: Side, x: Exact) {
@@ -71,7 +53,6 @@ proof fn nearest_multiple_is_best(measures: [Positive], best: Exact, side: Side,
     if measures.find_where(measure => measure % other.denominator == 0) is some(k) {
       multiple_is_allowed(x, measures[k], side)
       no_multiple_is_nearer(x, measures[k], side, other)
-      allowed.side_carries_over(other, multiple(x, measures[k], side), best, side)
     }
   }
 
@@ -88,9 +69,6 @@ proof fn part_is_left(x: Exact, whole: Int, part: Exact) {
 
   claim x == shifted(part, whole) and magnitude(part.numerator) < part.denominator
   claim (whole >= 0 and part.numerator >= 0) or (whole <= 0 and part.numerator <= 0)
-
-  factors.adding_a_multiple_keeps_coprime(x.numerator, x.denominator, -whole)
-  exact.found_lowest_terms(shifted(x, -whole), x.numerator % x.denominator, x.denominator)
 }
 
 proof fn shift_keeps_side(measures: [Positive], a: Exact, side: Side, x: Exact, whole: Int) {
@@ -117,11 +95,6 @@ proof fn shift_keeps_better(a: Exact, b: Exact, x: Exact, whole: Int) {
 
   if not a.is_closer(b, x) and a.denominator == b.denominator and a != b {
     prove (a.numerator + b.numerator) * x.denominator == 2 * x.numerator * a.denominator
-    prove if x.numerator > 0 {
-      a.numerator + b.numerator > 0
-    } else {
-      a.numerator + b.numerator < 0
-    }
   }
 }
 
@@ -140,10 +113,8 @@ proof fn whole_goes_back(measures: [Positive], best: Exact, side: Side, part: Ex
     whole * best.denominator + best.numerator,
     best.denominator,
   )
-  prove sum == shifted(best, whole)
   if part.numerator == 0 {
     factors.coprime_by_sum(0, 1, 0, 1)
-    prove way.has_on(Exact { numerator: 0, denominator: 1 }, side, part)
     prove best.numerator == 0
   }
 
@@ -152,9 +123,8 @@ proof fn whole_goes_back(measures: [Positive], best: Exact, side: Side, part: Ex
       sum.is_as_good_as(other, shifted(part, whole))
     }
   } by {
+    // Any rival shifts back to one for the part, where it already lost.
     shift_keeps_side(measures, other, side, shifted(part, whole), -whole)
-    prove shifted(shifted(part, whole), -whole) == part
-      and shifted(shifted(other, -whole), whole) == other
     shift_keeps_better(best, shifted(other, -whole), part, whole)
   }
 }

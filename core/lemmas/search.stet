@@ -55,15 +55,6 @@ spec fn surround(left: Exact, right: Exact, x: Exact) -> Bool {
     and (gap(left, x) == 0 or is_within(left.numerator + right.numerator, x.numerator))
 }
 
-proof fn whole_numbers_surround(whole: Int, x: Exact) {
-  spec left = Exact { numerator: whole, denominator: 1 }
-  spec right = Exact { numerator: whole + 1, denominator: 1 }
-
-  require 0 < x.numerator - whole * x.denominator < x.denominator
-
-  claim surround(left, right, x)
-}
-
 proof fn left_moves_in(left: Exact, right: Exact, x: Exact, steps: Int) {
   spec next = moved(left, right, steps)
 
@@ -156,7 +147,7 @@ proof fn neighbors_are_best(limits: Limits, left: Exact, right: Exact, x: Exact)
   }
 
   allowed.nearest_is_best(way, left, :at_most, x)
-  allowed.nearest_is_best(way, right, :at_least, x)
+  allowed.nearest_is_best(way, right, :at_least, x)  // The same, on the other side.
 }
 
 // Beyond the largest numerator, the nearest is that numerator over 1, and nothing is further out.
@@ -176,8 +167,6 @@ pub proof fn limit_is_best(limits: Limits, end: Exact, x: Exact) {
       allowed.is_on(other, inward, end) and not allowed.is_on(other, outward, x)
     }
   }
-
-  allowed.nearest_is_best(way, end, inward, x)
 }
 
 // What `simplest_positive` keeps true. The two sides are just outside the range, and their terms

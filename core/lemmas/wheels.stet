@@ -27,12 +27,6 @@ proof fn better_covers_more(best: Pair?, next: Pair, side: Side, x: Exact) {
     every bottom: Positive {
       if covers(best, top, bottom, side, x) { covers(next, top, bottom, side, x) }
     }
-  } by {
-    if best is some(pair) {
-      other = Exact { numerator: top, denominator: bottom }
-      exact.order_carries_over(other, pair.exact(), next.exact())
-      exact.order_carries_over(next.exact(), pair.exact(), other)
-    }
   }
 }
 
@@ -65,12 +59,6 @@ proof fn covering_all_is_right(best: Pair?, teeth: [Positive], side: Side, x: Ex
   if best is some(pair) {
     lowest = lowest_terms(pair.top, pair.bottom)
     exact.lowest_terms_are_right(pair.top, pair.bottom)
-    allowed.side_carries_over(lowest, pair.exact(), x, side)
-    prove every other: Exact {
-      if way.has_on(other, side, x) { is_on(other, side, lowest) }
-    } by {
-      allowed.side_carries_over(other, pair.exact(), lowest, side)
-    }
 
     allowed.nearest_is_best(way, lowest, side, x)
     prove every i in 0..teeth.size {
@@ -79,13 +67,6 @@ proof fn covering_all_is_right(best: Pair?, teeth: [Positive], side: Side, x: Ex
           pair.top <= teeth[i] and pair.bottom <= teeth[j]
         }
       }
-    } by {
-      allowed.side_carries_over(
-        Exact { numerator: teeth[i], denominator: teeth[j] },
-        pair.exact(),
-        x,
-        side,
-      )
     }
   }
 }
