@@ -81,6 +81,17 @@ proof fn shift_keeps_side(measures: [Positive], a: Exact, side: Side, x: Exact, 
   factors.adding_a_multiple_keeps_coprime(a.numerator, a.denominator, whole)
 }
 
+proof fn tie_is_at_midpoint(a: Int, b: Int, bottom: Int, x: Exact) {
+  spec error_of_a = magnitude(a * x.denominator - x.numerator * bottom)
+  spec error_of_b = magnitude(b * x.denominator - x.numerator * bottom)
+
+  require bottom > 0, x.denominator > 0, a != b, error_of_a * bottom == error_of_b * bottom
+
+  claim (a + b) * x.denominator == 2 * x.numerator * bottom
+
+  prove error_of_a == error_of_b  // Without this, the search is very long.
+}
+
 // A shift keeps every distance and denominator. Of two that tie with the same denominator, x is
 // their midpoint, so the one toward 0 stays so as long as x keeps its sign.
 proof fn shift_keeps_better(a: Exact, b: Exact, x: Exact, whole: Int) {
@@ -94,7 +105,7 @@ proof fn shift_keeps_better(a: Exact, b: Exact, x: Exact, whole: Int) {
   prove shifted(b, whole).is_closer(shifted(a, whole), shifted(x, whole)) == b.is_closer(a, x)
 
   if not a.is_closer(b, x) and a.denominator == b.denominator and a != b {
-    prove (a.numerator + b.numerator) * x.denominator == 2 * x.numerator * a.denominator
+    tie_is_at_midpoint(a.numerator, b.numerator, a.denominator, x)
   }
 }
 
