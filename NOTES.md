@@ -14,11 +14,15 @@ None.
 8. When I say which fractions are allowed, by limits on both terms, by measures or by wheels, the answer is one that I allowed, and on the side that I asked for.
 9. No allowed fraction on that side is closer.
 10. It says that nothing is allowed, or that the answer doesn't fit, only when that's true.
+11. The total of a list of two is what adding them gives, and the product is what multiplying them gives.
 
 ## Other rules
 - The integer types are i8, i16, i32, Int, u8, u16, u32 and u64, and not i128.
 - A fraction can use its type's whole range, so -128/127 is a `Fraction<i8>`. Negating it overflows.
 - A negative answer over an unsigned type is an `:overflow`.
+- A total or a product is arithmetic under rule 3, so only its answer has to fit, and the list's order never matters. Over i8, the total of 100, 100 and -100 is 100. A product with a 0 anywhere in it is 0.
+- The total of an empty list is 0, and its product is 1. Each repeat in a list counts.
+- A list of 100,000 lengths in sixteenths is totaled in well under a second.
 - "Between" leaves out the two ends, unless the caller asks for them.
 - Of two approximations that are equally close, the one with the smaller denominator in lowest terms wins, and then the one nearer to 0.
 - Limits on both terms allow a fraction whose lowest terms keep to both, ignoring its sign, so they always allow 0. The answer never overflows, and comes at once however large the limits are.
