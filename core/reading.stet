@@ -6,9 +6,9 @@ part lemmas/reading
 import big { Nat }
 import ../fractions { Problem }
 import ./exact { Exact, lowest_terms }
-import ./factors { gcd, magnitude }
+import ./large
 import ./notation
-import ./ratio { Ratio, Wide }
+import ./ratio { Ratio }
 
 // The size of a number as it was written.
 type Written { top: Nat, bottom: Nat }
@@ -32,7 +32,7 @@ pub fn read(text: Str) -> Ratio fails Problem {
   if written.bottom.is_zero() { fail :division_by_zero }
 
   proof exact.negating_keeps_terms(written.exact())
-  size = reduce(written) else fail :overflow
+  size = large.reduce(written.top, written.bottom) else fail :overflow
   if is_negative { size.negated() } else { size }
 }
 
@@ -153,41 +153,4 @@ fn power_of_ten(exponent: Size) -> Nat {
 
   proof powers_of_ten_agree(exponent)
   Nat.from_u64(10).pow(exponent)
-}
-
-// Euclid's algorithm, which rebuilds the fraction in lowest terms from its quotients. The terms
-// only grow, so it can stop when one doesn't fit, which is within a hundred divisions for any text.
-fn reduce(written: Written) -> Ratio? {
-  spec x = written.exact()
-
-  proved require x.denominator > 0
-
-  claim ratio.is_answer(result, x.reduced())
-  claim terminates
-
-  var dividend = written.top, divisor = written.bottom
-  var latest: (Wide, Wide) = (1, 0), earlier: (Wide, Wide) = (0, 1)
-  while dividend.div_rem(divisor) is some(division) {
-    invariant rebuilds(x, terms(latest), terms(earlier), dividend.value(), divisor.value())
-    decreases divisor.value()
-
-    proof terms_only_grow(x, terms(latest), terms(earlier), dividend.value(), divisor.value())
-    quotient = try division.quotient.to_u64()
-    top = try next_term(latest.0, quotient, earlier.0)
-    bottom = try next_term(latest.1, quotient, earlier.1)
-    earlier = replace(edit latest, (top, bottom))
-    dividend = replace(edit divisor, division.remainder)
-  }
-
-  proof last_terms_are_lowest(x, terms(latest), terms(earlier), dividend.value())
-  ratio.reduce(latest.0, latest.1)
-}
-
-fn next_term(latest: Wide, quotient: u64, earlier: Wide) -> Wide? {
-  spec next = latest * quotient + earlier
-
-  proved require latest >= 0 and earlier >= 0
-  claim if result is some(term) { term == next } else { next > ratio.widest }
-
-  Wide.of(try (try latest.checked_mul(quotient)).checked_add(earlier))
 }

@@ -1,0 +1,45 @@
+// Fractions whose terms can be of any size, on the way to an answer whose lowest terms may fit.
+
+part lemmas/large
+
+import big { Nat }
+import ./exact { Exact }
+import ./factors { gcd, magnitude }
+import ./ratio { Ratio, Wide }
+
+// Euclid's algorithm, which rebuilds the fraction in lowest terms from its quotients. The terms
+// only grow, so it can stop when one doesn't fit, which is within a hundred divisions at any size.
+pub fn reduce(numerator: Nat, denominator: Nat) -> Ratio? {
+  spec x = Exact { numerator: numerator.value(), denominator: denominator.value() }
+
+  proved require x.denominator > 0
+
+  claim ratio.is_answer(result, x.reduced())
+  claim terminates
+
+  var dividend = numerator, divisor = denominator
+  var latest: (Wide, Wide) = (1, 0), earlier: (Wide, Wide) = (0, 1)
+  while dividend.div_rem(divisor) is some(division) {
+    invariant rebuilds(x, terms(latest), terms(earlier), dividend.value(), divisor.value())
+    decreases divisor.value()
+
+    proof terms_only_grow(x, terms(latest), terms(earlier), dividend.value(), divisor.value())
+    quotient = try division.quotient.to_u64()
+    top = try next_term(latest.0, quotient, earlier.0)
+    bottom = try next_term(latest.1, quotient, earlier.1)
+    earlier = replace(edit latest, (top, bottom))
+    dividend = replace(edit divisor, division.remainder)
+  }
+
+  proof last_terms_are_lowest(x, terms(latest), terms(earlier), dividend.value())
+  ratio.reduce(latest.0, latest.1)
+}
+
+fn next_term(latest: Wide, quotient: u64, earlier: Wide) -> Wide? {
+  spec next = latest * quotient + earlier
+
+  proved require latest >= 0 and earlier >= 0
+  claim if result is some(term) { term == next } else { next > ratio.widest }
+
+  Wide.of(try (try latest.checked_mul(quotient)).checked_add(earlier))
+}
