@@ -11,6 +11,7 @@ import ./core/allowed { Allowed, is_smallest_pair }
 import ./core/exact { Exact, lowest_terms }
 import ./core/factors { are_coprime }
 import ./core/floats
+import ./core/lists
 import ./core/measures
 import ./core/notation { is_decimal_of, is_fixed, meaning, needs_places, place_count, spells }
 import ./core/printing
@@ -207,6 +208,12 @@ pub fn Fraction.reciprocal(self) -> Fraction<T> fails Problem {
   divisor = @ratio()
   if divisor.numerator == 0 { fail :division_by_zero }
   narrow<T>(divisor.reciprocal())
+}
+
+// Returns the sum of the list, which is 0 if it's empty. Only that has to fit, and not the sums on
+// the way to it, so the order doesn't matter.
+pub fn Fraction.total(list: [Fraction<T>]) -> Fraction<T> fails Problem {
+  narrow<T>(lists.total(list.map(x => x.ratio())) else fail :overflow)
 }
 
 // Rounds to a whole number. The rules are :floor, :ceiling, :down (toward 0), :up (away from 0),

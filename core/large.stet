@@ -2,10 +2,32 @@
 
 part lemmas/large
 
-import big { Nat }
+import big { Integer, Nat }
 import ./exact { Exact }
 import ./factors { gcd, magnitude }
 import ./ratio { Ratio, Wide }
+
+// Nothing is canceled until the end, since a gcd of big integers takes far longer than a product.
+pub type Large { numerator: Integer, denominator: Integer }
+
+pub fn Large.new(small: Ratio) -> Large {
+  Large {
+    numerator: Integer.from_i128(small.numerator),
+    denominator: Integer.from_i128(small.denominator),
+  }
+}
+
+pub fn Large.add(self, other: Large) -> Large {
+  Large {
+    numerator: @numerator.mul(other.denominator).add(other.numerator.mul(@denominator)),
+    denominator: @denominator.mul(other.denominator),
+  }
+}
+
+pub fn Large.reduced(self) -> Ratio? {
+  size = try reduce(@numerator.magnitude, @denominator.magnitude)
+  if @numerator.negative { size.negated() } else { size }
+}
 
 // Euclid's algorithm, which rebuilds the fraction in lowest terms from its quotients. The terms
 // only grow, so it can stop when one doesn't fit, which is within a hundred divisions at any size.

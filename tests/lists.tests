@@ -1,0 +1,101 @@
+import fractions { Fraction, Whole }
+import ./model { Model, integer, outcome }
+
+fn parsed<T: Whole>(texts: [Str]) -> List<Fraction<T>> {
+  texts.map(text => Fraction<T>.parse(text))
+}
+
+fn total_of<T: Whole>(texts: [Str]) -> Text {
+  list = parsed<T>(texts)
+  outcome(() => Fraction.total(list))
+}
+
+test "a recipe is totaled, before and after it's scaled" {
+  amounts = parsed<Int>(["2 1/4", "2/3", "0.75", "1/2"])
+  expect Fraction.total(amounts) == Fraction(25, 6)
+
+  scaled = Fraction.total(amounts.map(amount => amount.mul(Fraction(2, 3))))
+  expect scaled == Fraction(25, 9)
+  expect scaled.to_mixed() == "2 7/9"
+}
+
+test "a total counts each repeat, and each negative fraction" {
+  expect total_of<Int>(["1/3", "1/3", "1/3"]) == "1/1"
+  expect total_of<Int>(["1/2", "-1/3", "-1/6"]) == "0/1"
+  expect Fraction.total(List.filled(100_000, Fraction(3, 16))) == Fraction.whole(18_750)
+}
+
+test "an empty list totals 0, and a list of one gives that fraction" {
+  expect Fraction<Int>.total([]) == Fraction.whole(0)
+  expect total_of<i8>(["-128/127"]) == "-128/127"
+}
+
+test "a total overflows just when it doesn't fit" {
+  expect total_of<u8>(["100", "100", "55"]) == "255/1"
+  expect total_of<u8>(["100", "100", "56"]) == "overflow"
+  expect total_of<i8>(["100", "100", "-100"]) == "100/1"
+  expect total_of<u8>(["1/251", "1/241", "250/251", "240/241"]) == "2/1"
+}
+
+test "a total that fits is given, even if the sums on the way need thousands of bits" {
+  count = each(1, 2, 3, 4, 5, 100)
+  denominators = List.filled_by(count, at => u64.max_value() - u64(at))
+  slivers = denominators.map(d => Fraction(1, d))
+  rests = denominators.map(d => Fraction(d - 1, d))
+  expect Fraction.total(slivers + rests) == Fraction.whole(u64(count))
+  expect Fraction.total(slivers + rests + slivers.first_items(1)) fails :overflow
+
+  debts = List.filled_by(count, at => Fraction(-1, Int.max_value() - at))
+  expect Fraction.total(debts + [Fraction(-3, 7)] + debts.map(x => x.neg())) == Fraction(-3, 7)
+}
+
+fn check<T: Whole>(list: [Fraction<T>], low: i128, high: i128) {
+  var sum = Model { top: integer(0), bottom: integer(1) }
+  for x in list { sum = sum.add(model.of(x)) }
+
+  expect outcome(() => Fraction.total(list)) == sum.outcome(low, high)
+  expect outcome(() => Fraction.total(list.reversed())) == sum.outcome(low, high)
+}
+
+fn check_all<T: Whole>(numbers: [T], low: i128, high: i128) {
+  all = model.fractions_of(numbers)
+  for at, a in all {
+    check(all[at..], low, high)
+    for b in all {
+      expect outcome(() => Fraction.total([a, b])) == outcome(() => a.add(b))
+
+      // The third may cancel the first, after a step that's far too large.
+      check([a, b, a.neg() catch _ { a }], low, high)
+    }
+  }
+}
+
+test "lists agree with big integers at the ends of the ranges" {
+  check_all(model.edges_of_i8, -128, 127)
+  check_all(model.edges_of_int, Int.min_value(), Int.max_value())
+  check_all(model.edges_of_u64, 0, u64.max_value())
+}
+
+test "lists agree with big integers for any signed numbers" (
+  a: [i8; 3],
+  b: [i16; 3],
+  c: [i32; 3],
+  d: [Int; 3],
+) {
+  check_all(a, -128, 127)
+  check_all(b, -32_768, 32_767)
+  check_all(c, i32.min_value(), i32.max_value())
+  check_all(d, Int.min_value(), Int.max_value())
+}
+
+test "lists agree with big integers for any unsigned numbers" (
+  a: [u8; 3],
+  b: [u16; 3],
+  c: [u32; 3],
+  d: [u64; 3],
+) {
+  check_all(a, 0, 255)
+  check_all(b, 0, 65_535)
+  check_all(c, 0, u32.max_value())
+  check_all(d, 0, u64.max_value())
+}
