@@ -213,7 +213,13 @@ pub fn Fraction.reciprocal(self) -> Fraction<T> fails Problem {
 // Returns the sum of the list, which is 0 if it's empty. Only that has to fit, and not the sums on
 // the way to it, so the order doesn't matter.
 pub fn Fraction.total(list: [Fraction<T>]) -> Fraction<T> fails Problem {
-  narrow<T>(lists.total(list.map(x => x.ratio())) else fail :overflow)
+  narrow<T>(lists.combine(list.map(x => x.ratio()), :add) else fail :overflow)
+}
+
+// Returns all of the list multiplied together, which is 1 if it's empty. As with `total`, only the
+// answer has to fit.
+pub fn Fraction.product(list: [Fraction<T>]) -> Fraction<T> fails Problem {
+  narrow<T>(lists.combine(list.map(x => x.ratio()), :mul) else fail :overflow)
 }
 
 // Rounds to a whole number. The rules are :floor, :ceiling, :down (toward 0), :up (away from 0),

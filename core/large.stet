@@ -24,6 +24,13 @@ pub fn Large.add(self, other: Large) -> Large {
   }
 }
 
+pub fn Large.mul(self, other: Large) -> Large {
+  Large {
+    numerator: @numerator.mul(other.numerator),
+    denominator: @denominator.mul(other.denominator),
+  }
+}
+
 pub fn Large.reduced(self) -> Ratio? {
   size = try reduce(@numerator.magnitude, @denominator.magnitude)
   if @numerator.negative { size.negated() } else { size }

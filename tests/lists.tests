@@ -10,6 +10,11 @@ fn total_of<T: Whole>(texts: [Str]) -> Text {
   outcome(() => Fraction.total(list))
 }
 
+fn product_of<T: Whole>(texts: [Str]) -> Text {
+  list = parsed<T>(texts)
+  outcome(() => Fraction.product(list))
+}
+
 test "a recipe is totaled, before and after it's scaled" {
   amounts = parsed<Int>(["2 1/4", "2/3", "0.75", "1/2"])
   expect Fraction.total(amounts) == Fraction(25, 6)
@@ -49,12 +54,52 @@ test "a total that fits is given, even if the sums on the way need thousands of 
   expect Fraction.total(debts + [Fraction(-3, 7)] + debts.map(x => x.neg())) == Fraction(-3, 7)
 }
 
+test "a gear train's stages multiply to its whole ratio" {
+  stages = [Fraction(60, 20), Fraction(45, 30), Fraction(127, 40)]
+  expect Fraction.product(stages) == Fraction(1143, 80)
+}
+
+test "a product counts each repeat, each sign and each zero" {
+  expect product_of<Int>(["2/3", "2/3", "2/3"]) == "8/27"
+  expect product_of<Int>(["-2/3", "3/4", "-1/2"]) == "1/4"
+  expect product_of<Int>(["1/2", "0", "3"]) == "0/1"
+}
+
+test "an empty list's product is 1, and a list of one gives that fraction" {
+  expect Fraction<Int>.product([]) == Fraction.whole(1)
+  expect product_of<i8>(["-128/127"]) == "-128/127"
+}
+
+test "a product overflows just when it doesn't fit" {
+  expect product_of<u8>(["3", "5", "17"]) == "255/1"
+  expect product_of<u8>(["1/4", "1/8", "1/8"]) == "overflow"
+  expect product_of<u8>(["1/4", "1/8", "1/8", "2"]) == "1/128"
+  expect product_of<i8>(["-128", "-1"]) == "overflow"
+  expect product_of<i8>(["-128", "-1", "-1"]) == "-128/1"
+}
+
+test "a product that fits is given, even if those on the way need thousands of bits" {
+  count = each(2, 3, 4, 5, 100)
+  huge = List.filled_by(count, at => Fraction.whole(at - Int.max_value()))
+  tiny = huge.map(x => x.reciprocal())
+  expect Fraction.product(huge + [Fraction(-3, 7)] + tiny) == Fraction(-3, 7)
+  expect Fraction.product(huge + [Fraction.whole(0)] + huge) == Fraction.whole(0)
+  expect Fraction.product(huge) fails :overflow
+  expect Fraction.product(tiny) fails :overflow
+}
+
 fn check<T: Whole>(list: [Fraction<T>], low: i128, high: i128) {
   var sum = Model { top: integer(0), bottom: integer(1) }
-  for x in list { sum = sum.add(model.of(x)) }
+  var product = Model { top: integer(1), bottom: integer(1) }
+  for x in list {
+    sum = sum.add(model.of(x))
+    product = product.mul(model.of(x))
+  }
 
   expect outcome(() => Fraction.total(list)) == sum.outcome(low, high)
   expect outcome(() => Fraction.total(list.reversed())) == sum.outcome(low, high)
+  expect outcome(() => Fraction.product(list)) == product.outcome(low, high)
+  expect outcome(() => Fraction.product(list.reversed())) == product.outcome(low, high)
 }
 
 fn check_all<T: Whole>(numbers: [T], low: i128, high: i128) {
@@ -63,9 +108,11 @@ fn check_all<T: Whole>(numbers: [T], low: i128, high: i128) {
     check(all[at..], low, high)
     for b in all {
       expect outcome(() => Fraction.total([a, b])) == outcome(() => a.add(b))
+      expect outcome(() => Fraction.product([a, b])) == outcome(() => a.mul(b))
 
       // The third may cancel the first, after a step that's far too large.
       check([a, b, a.neg() catch _ { a }], low, high)
+      check([a, b, a.reciprocal() catch _ { a }], low, high)
     }
   }
 }
