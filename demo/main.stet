@@ -14,11 +14,15 @@ const wheels_at_hand: [Int] = [8, 9, 12, 17, 60, 127, 236, 266, 354, 502]
 
 fn scale_recipe(factor: Fraction<Int>) {
   Console.print("{factor} of the recipe, in cups:")
+  var amounts = List<Fraction<Int>>()
   for (ingredient, written) in recipe {
     cups = Fraction<Int>.parse(written).mul(factor)
     to_measure = cups.closest_measure(cups_at_hand)
     Console.print("  {ingredient}: {cups.to_mixed()}, so measure {to_measure.to_mixed()}")
+    amounts.push(cups)
   }
+
+  Console.print("  total: {Fraction.total(amounts).to_mixed()}")
 }
 
 // A clock's moon dial should turn once in a lunar month. It's driven by a pinion that turns daily.

@@ -10,6 +10,7 @@ test "the demo scales a recipe, chooses gears and resizes a picture" {
       sugar: 4/9, so measure 1/2
       milk: 1/2, so measure 1/2
       oil: 1/3, so measure 1/3
+      total: 2 7/9
     Gears for a month of 29.530588 days:
       closest: 502 and 17 teeth, 1.7 minutes off
       at_most: 502 and 17 teeth, 1.7 minutes off
