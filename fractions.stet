@@ -8,7 +8,7 @@ must terminate
 part whole
 
 import ./core/allowed { Allowed, is_smallest_pair }
-import ./core/exact { Exact, lowest_terms }
+import ./core/exact { Exact, lowest_terms, product_of, total_of }
 import ./core/factors { are_coprime }
 import ./core/floats
 import ./core/lists
@@ -213,13 +213,21 @@ pub fn Fraction.reciprocal(self) -> Fraction<T> fails Problem {
 // Returns the sum of the list, which is 0 if it's empty. Only that has to fit, and not the sums on
 // the way to it, so the order doesn't matter.
 pub fn Fraction.total(list: [Fraction<T>]) -> Fraction<T> fails Problem {
-  narrow<T>(lists.combine(list.map(x => x.ratio()), :add) else fail :overflow)
+  spec answer = total_of(exact_each(list))
+
+  claim if fits<T>(answer) { succeeds and result.exact() == answer } else { fails :overflow }
+
+  narrow<T>(lists.combine(ratios(list), :add) else fail :overflow)
 }
 
 // Returns all of the list multiplied together, which is 1 if it's empty. As with `total`, only the
 // answer has to fit.
 pub fn Fraction.product(list: [Fraction<T>]) -> Fraction<T> fails Problem {
-  narrow<T>(lists.combine(list.map(x => x.ratio()), :mul) else fail :overflow)
+  spec answer = product_of(exact_each(list))
+
+  claim if fits<T>(answer) { succeeds and result.exact() == answer } else { fails :overflow }
+
+  narrow<T>(lists.combine(ratios(list), :mul) else fail :overflow)
 }
 
 // Rounds to a whole number. The rules are :floor, :ceiling, :down (toward 0), :up (away from 0),
@@ -529,6 +537,12 @@ fn Fraction.ratio(self) -> Ratio {
   Ratio(@numerator.wide(), @denominator.wide())
 }
 
+fn ratios<T: Whole>(list: [Fraction<T>]) -> List<Ratio> {
+  claim result.map(x => x.exact()) == exact_each(list)
+
+  list.map(x => x.ratio())
+}
+
 fn narrow<T: Whole>(answer: Ratio) -> Fraction<T> fails Problem {
   spec terms = answer.exact()
 
@@ -538,11 +552,13 @@ fn narrow<T: Whole>(answer: Ratio) -> Fraction<T> fails Problem {
   Fraction { numerator: T.narrow(answer.numerator), denominator: T.narrow(answer.denominator) }
 }
 
-// The claims above are written in terms of these three.
+// The claims above are written in terms of these four.
 
 internal spec fn Fraction.exact(self) -> Exact {
   Exact { numerator: @numerator.wide(), denominator: @denominator.wide() }
 }
+
+internal spec fn exact_each<T: Whole>(list: [Fraction<T>]) -> [Exact] { list.map(x => x.exact()) }
 
 internal spec fn fits<T: Whole>(terms: Exact) -> Bool {
   T.lowest <= terms.numerator <= T.highest and T.lowest <= terms.denominator <= T.highest

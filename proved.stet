@@ -200,6 +200,7 @@ fn use_everything<T: Whole>(number: T) fails Problem {
   y = Fraction.whole(number)
   _ = (x.compare(y), x.is_less_than(y))
   _ = (x.add(y), x.sub(y), x.mul(y), x.div(y), x.neg(), x.abs(), x.reciprocal())
+  _ = (Fraction.total([x, y]), Fraction.product([x, y]))
   _ = (x.round(:up), x.round_to(number, :up), x.scale(number, :up))
   _ = (x.closest(number), x.simplest_between(y))
   _ = (x.closest_within(number, number), Fraction.closest_to_float_within(0.5, number, number))

@@ -83,6 +83,21 @@ pub spec fn Exact.times(self, other: Exact) -> Exact {
 
 pub spec fn Exact.reciprocal(self) -> Exact { lowest_terms(@denominator, @numerator) }
 
+pub spec fn are_fractions(list: [Exact]) -> Bool {
+  every x in list { x.denominator > 0 }
+}
+
+// What adding them one at a time would give, if no step could overflow.
+pub spec fn total_of(list: [Exact]) -> Exact {
+  last = list.last() else return Exact { numerator: 0, denominator: 1 }
+  total_of(list[..list.size - 1]).plus(last)
+}
+
+pub spec fn product_of(list: [Exact]) -> Exact {
+  last = list.last() else return Exact { numerator: 1, denominator: 1 }
+  product_of(list[..list.size - 1]).times(last)
+}
+
 pub proof fn lowest_terms_are_right(numerator: Int, denominator: Int) {
   require denominator != 0
   claim lowest_terms(numerator, denominator).is_in_lowest_terms()

@@ -9,8 +9,15 @@ import ./ratio { Ratio, Wide }
 
 // Nothing is canceled until the end, since a gcd of big integers takes far longer than a product.
 pub type Large { numerator: Integer, denominator: Integer }
+  claim @denominator.value() > 0
+
+pub spec fn Large.exact(self) -> Exact {
+  Exact { numerator: @numerator.value(), denominator: @denominator.value() }
+}
 
 pub fn Large.new(small: Ratio) -> Large {
+  claim result.exact() == small.exact()
+
   Large {
     numerator: Integer.from_i128(small.numerator),
     denominator: Integer.from_i128(small.denominator),
@@ -32,6 +39,9 @@ pub fn Large.mul(self, other: Large) -> Large {
 }
 
 pub fn Large.reduced(self) -> Ratio? {
+  claim ratio.is_answer(result, @exact().reduced())
+
+  proof exact.negating_keeps_terms(@exact().negated())
   size = try reduce(@numerator.magnitude, @denominator.magnitude)
   if @numerator.negative { size.negated() } else { size }
 }
