@@ -2,11 +2,12 @@
 // these say what a user relies on without them. The package's users can't import this file.
 
 import ./core/allowed { Allowed }
-import ./core/exact { Exact, lowest_terms }
+import ./core/exact { Exact, lowest_terms, product_of, total_of }
 import ./core/factors
 import ./core/floats { exact_value }
+import ./core/lists
 import ./core/notation { meaning, spells }
-import ./fractions { Fraction, Problem, Side, Whole, fits }
+import ./fractions { Fraction, Problem, Side, Whole, exact_each, fits }
 
 pub proof fn equal_fractions_have_the_same_terms<T: Whole>(a: Fraction<T>, b: Fraction<T>) {
   require a.numerator.wide() * b.denominator.wide() == b.numerator.wide() * a.denominator.wide()
@@ -58,6 +59,90 @@ pub proof fn division_multiplies_crosswise<T: Whole>(a: Fraction<T>, b: Fraction
     x.times(flipped),
     x.numerator * y.denominator,
     x.denominator * y.numerator,
+  )
+}
+
+// The calls' claims give a failure as well as an answer from these, so the two agree on both.
+pub proof fn list_of_two_is_one_step<T: Whole>(a: Fraction<T>, b: Fraction<T>) {
+  claim total_of(exact_each([a, b])) == a.exact().plus(b.exact())
+  claim product_of(exact_each([a, b])) == a.exact().times(b.exact())
+
+  prove exact_each([a, b]) == [a.exact()] + [b.exact()]
+
+  exact.found_lowest_terms(a.exact(), a.exact().numerator, a.exact().denominator)
+}
+
+pub proof fn order_never_matters<T: Whole>(a: [Fraction<T>], b: [Fraction<T>]) {
+  require is_permutation(a, b)
+
+  claim total_of(exact_each(a)) == total_of(exact_each(b))
+  claim product_of(exact_each(a)) == product_of(exact_each(b))
+
+  permutation_map(a, b, x => x.exact())
+  lists.order_changes_nothing(:add, exact_each(a), exact_each(b))
+  lists.order_changes_nothing(:mul, exact_each(a), exact_each(b))
+}
+
+// No length is lost from a cut list: its total is all of its sixteenths, or any other unit,
+// counted.
+pub proof fn total_counts_every_unit(lengths: [Exact], counts: [Int], unit: Int) {
+  require unit > 0, counts.size == lengths.size
+  require every at, x in lengths { x.denominator > 0 and x.has_value(counts[at], unit) }
+  decreases lengths.size
+
+  claim total_of(lengths) == lowest_terms(counts.sum(), unit)
+
+  if lengths.is_empty() {
+    factors.coprime_by_sum(0, 1, 0, 1)
+    exact.found_lowest_terms(total_of(lengths), 0, unit)
+    return
+  }
+
+  last = lengths.size - 1
+  total_counts_every_unit(lengths[..last], counts[..last], unit)
+  exact.lowest_terms_are_right(counts[..last].sum(), unit)
+  prove counts.sum() == counts[..last].sum() + counts[last]
+  one_more_length(
+    total_of(lengths[..last]),
+    counts[..last].sum(),
+    lengths[last],
+    counts[last],
+    unit,
+  )
+}
+
+proof fn one_more_length(a: Exact, in_a: Int, b: Exact, in_b: Int, unit: Int) {
+  require unit > 0,
+    a.denominator > 0,
+    b.denominator > 0,
+    a.has_value(in_a, unit),
+    b.has_value(in_b, unit)
+  claim a.plus(b) == lowest_terms(in_a + in_b, unit)
+
+  exact.lowest_terms_are_right(in_a + in_b, unit)
+  exact.found_lowest_terms(
+    lowest_terms(in_a + in_b, unit),
+    a.numerator * b.denominator + b.numerator * a.denominator,
+    a.denominator * b.denominator,
+  )
+}
+
+// However large or small the rest are, a product is 0 just when there's a 0 in it.
+pub proof fn only_zero_makes_zero(list: [Exact]) {
+  require exact.are_fractions(list)
+  decreases list.size
+
+  claim product_of(list).is_in_lowest_terms()
+  claim (product_of(list) == Exact { numerator: 0, denominator: 1 })
+    == list.any(x => x.numerator == 0)
+
+  last = list.last() else return
+  before = list[..list.size - 1]
+  only_zero_makes_zero(before)
+  so_far = product_of(before)
+  exact.lowest_terms_are_right(
+    so_far.numerator * last.numerator,
+    so_far.denominator * last.denominator,
   )
 }
 

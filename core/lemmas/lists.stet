@@ -100,3 +100,37 @@ proof fn answer_is_a_fraction(operation: Operation, list: [Exact]) {
   step = operation.unreduced(operation.over(before), last)
   exact.lowest_terms_are_right(step.numerator, step.denominator)
 }
+
+pub proof fn order_changes_nothing(operation: Operation, a: [Exact], b: [Exact]) {
+  require is_permutation(a, b), are_fractions(b)
+  decreases a.size
+  claim operation.over(a) == operation.over(b)
+
+  permutation_size(a, b)
+  last = a.last() else return
+  permutation_count_of(a, b, last)
+  at = b.find(last) else return
+  rest = b[..at] + b[at + 1..]
+  any_item_can_go_last(operation, b, at)
+  order_changes_nothing(operation, a[..a.size - 1], rest)
+}
+
+proof fn any_item_can_go_last(operation: Operation, list: [Exact], at: Int) {
+  spec rest = list[..at] + list[at + 1..]
+
+  require are_fractions(list), 0 <= at < list.size
+  decreases list.size
+
+  claim operation.over(list) == operation.on_exact(operation.over(rest), list[at])
+
+  end = list.size - 1
+  if at == end { return }
+  any_item_can_go_last(operation, list[..end], at)
+  before = list[..at] + list[at + 1..end]
+  prove list[..end][..at] + list[..end][at + 1..] == before
+  prove rest == before + [list[end]]
+  one_more(operation, before, list[end])
+  answer_is_a_fraction(operation, before)
+  grouping_changes_nothing(operation, operation.over(before), list[at], list[end])
+  grouping_changes_nothing(operation, operation.over(before), list[end], list[at])
+}
