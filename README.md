@@ -34,6 +34,7 @@ demo/main.stet is a longer program, which scales a recipe, chooses gears and res
 | Look at one | `numerator`, `denominator`, `sign()`, `is_whole()` |
 | Compare | `==`, `is_less_than(other)`, and `compare(other)`, which gives -1, 0 or 1 |
 | Calculate | `add`, `sub`, `mul`, `div`, `neg`, `abs`, `reciprocal` |
+| Total a list, or multiply it through | `Fraction.total(list)`, `Fraction.product(list)`, as below |
 | Round | `round(rule)` to a whole number, `round_to(denominator, rule)`, and `scale(amount, rule)` for a fraction of a whole number |
 | Approximate | `closest(max_denominator)` |
 | Choose one that can be made | `closest_within(max_numerator, max_denominator)`, `closest_measure(denominators)`, `closest_wheels(teeth)`, as below |
@@ -46,6 +47,26 @@ A rule is `:floor`, `:ceiling`, `:down` (toward 0), `:up` (away from 0), `:half_
 A decimal's cycle can be nearly as long as the denominator is large, which is why `to_decimal` asks for a limit. `parse` has none, and reads a million digits in a tenth or two of a second.
 
 A space between digits marks a mixed number, so take out any that group thousands before you call `parse`. It refuses "1 500/3" and "1 024/768", but "1 500/769" is one and a part.
+
+## Totals and products
+Each takes a list of fractions of one type, and gives a fraction of that type. An empty list has a total of 0 and a product of 1.
+
+```stet
+import local/fractions { Fraction }
+
+fn main() {
+  // A gear train of three stages.
+  stages = [Fraction(60, 20), Fraction(45, 30), Fraction(127, 40)]
+  Console.print("{Fraction.product(stages)}")  // 1143/80
+
+  flour = [Fraction(9, 4), Fraction(2, 3), Fraction(3, 4), Fraction(1, 2)]
+  Console.print("{Fraction.total(flour).to_mixed()}")  // 4 1/6
+}
+```
+
+Only the answer has to fit, and not the steps on the way, so the order doesn't matter. Over i8, the total of 100, 100 and -100 is 100, where a loop of `add` would overflow.
+
+100,000 lengths in sixteenths take under a hundredth of a second. The hardest lists of that size, whose steps need millions of bits, take about half a second, and about twelve times as long for ten times as many.
 
 ## Choosing a fraction that can be made
 There are three ways to say which fractions are allowed. Each gives the allowed one that's closest to a target.
@@ -81,6 +102,7 @@ These hold for all eight integer types, and for every input, so long as the call
 - Every fraction is in lowest terms, so equal fractions have the same numerator and the same positive denominator.
 - Comparison and `sign` give the right answer, and never overflow.
 - Making a fraction from integers, converting it to another integer type and arithmetic all give the exact answer. They fail only for a division by zero, or when the answer's lowest terms don't fit the type.
+- `total` and `product` give the exact answer for any list, in any order. They overflow only if that answer's lowest terms don't fit, however large the steps are. For a list of two, they give what `add` and `mul` do, or fail as those do.
 - `round`, `round_to` and `scale` follow the rule that you name, and overflow only if the rounded answer doesn't fit.
 - `to_fixed` follows the rule too. It prints exactly the places that you ask for, and a minus sign only if the rounded number is below 0.
 - `closest` keeps to the denominator limit, and no fraction within the limit is closer. A tie goes to the smaller denominator, and then toward 0. It never overflows.
@@ -95,7 +117,7 @@ These hold for all eight integer types, and for every input, so long as the call
 - Every call ends, and none panics.
 
 ## Where the proofs stop
-- **Memory and time.** Running out of memory stops the program, and no proof rules that out, or says how long a call takes. `to_fixed` needs about two bytes for each place, so it stops the program if you ask for 2^56 - 1 of them. `to_decimal` needs about one for each place up to `max_places`, even if it then fails, and what `parse` needs grows with the text. If `places`, `max_places` or the text comes from outside, limit it first.
+- **Memory and time.** Running out of memory stops the program, and no proof rules that out, or says how long a call takes. `to_fixed` needs about two bytes for each place, so it stops the program if you ask for 2^56 - 1 of them. `to_decimal` needs about one for each place up to `max_places`, even if it then fails, what `parse` needs grows with the text, and what `total` and `product` need grows with the list. If `places`, `max_places` or the text comes from outside, limit it first.
 - **What a text or a float means.** The proofs take that from `meaning` in core/notation.stet, and from `exact_value` in core/floats.stet, which follows IEEE 754. That those say the right thing is tested, against a separate reader on every short text from a small alphabet, and against big integers at every exponent.
 - **Stet's libraries.** The proofs rely on the claims of `std` and `big`, which are proved separately.
 
@@ -104,6 +126,7 @@ These hold for all eight integer types, and for every input, so long as the call
 - That a numerator with a space in its thousands is refused, unless the text is also how a mixed number is written.
 - That `<` and `sorted` on fractions don't compile, since they would compare the numerators first.
 - That the order of a list of measures or wheels doesn't matter, and that 1,000 wheels take under a second.
+- That 100,000 lengths in sixteenths are totaled in under half a second.
 - That `to_float` gives the nearest float, and 0.0 for 0.
 - That a fraction comes back the same through JSON.
 - The words of each `Problem`.
