@@ -78,7 +78,6 @@ pub proof fn order_never_matters<T: Whole>(a: [Fraction<T>], b: [Fraction<T>]) {
   claim total_of(exact_each(a)) == total_of(exact_each(b))
   claim product_of(exact_each(a)) == product_of(exact_each(b))
 
-  permutation_map(a, b, x => x.exact())
   lists.order_changes_nothing(:add, exact_each(a), exact_each(b))
   lists.order_changes_nothing(:mul, exact_each(a), exact_each(b))
 }
@@ -94,14 +93,11 @@ pub proof fn total_counts_every_unit(lengths: [Exact], counts: [Int], unit: Int)
 
   if lengths.is_empty() {
     factors.coprime_by_sum(0, 1, 0, 1)
-    exact.found_lowest_terms(total_of(lengths), 0, unit)
     return
   }
 
   last = lengths.size - 1
   total_counts_every_unit(lengths[..last], counts[..last], unit)
-  exact.lowest_terms_are_right(counts[..last].sum(), unit)
-  prove counts.sum() == counts[..last].sum() + counts[last]
   one_more_length(
     total_of(lengths[..last]),
     counts[..last].sum(),

@@ -26,7 +26,6 @@ pub fn combine(ratios: [Ratio], operation: Operation) -> Ratio? {
 
   // Most lists are a single run, and need no big integers.
   var parts = List<Large>(), run = ratio.whole(operation.identity)
-  proof list_of_one(operation, run.exact())
   for at, next in ratios {
     invariant operation.over(exact_each(parts) + [run.exact()]) == operation.over(list[..at])
 
@@ -43,8 +42,6 @@ pub fn combine(ratios: [Ratio], operation: Operation) -> Ratio? {
     }
   }
 
-  proof list_of_one(operation, run.exact())
-  proof exact.found_lowest_terms(run.exact(), run.numerator, run.denominator)
   if parts.is_empty() { return run }
   parts.push(Large(run))
 
@@ -68,11 +65,9 @@ fn in_pairs(parts: [Large], operation: Operation) -> List<Large> {
 
   var pairs = List<Large>()
   for at in 0..parts.size / 2 {
-    invariant pairs.size == at
     invariant operation.over(exact_each(pairs)) == operation.over(list[..2 * at])
 
     proof {
-      both_take_the_next(operation, exact_each(pairs), list, 2 * at)
       both_take_the_next(operation, exact_each(pairs) + [list[2 * at]], list, 2 * at + 1)
       last_two_join(operation, exact_each(pairs), list[2 * at], list[2 * at + 1])
     }

@@ -63,9 +63,6 @@ proof fn last_two_join(operation: Operation, before: [Exact], a: Exact, b: Exact
   claim in_turn == operation.over(before + [operation.on_exact(a, b)])
 
   one_more(operation, before, a)
-  one_more(operation, before + [a], b)
-  one_more(operation, before, operation.unreduced(a, b))
-  one_more(operation, before, operation.on_exact(a, b))
   answer_is_a_fraction(operation, before)
   grouping_changes_nothing(operation, operation.over(before), a, b)
 }
@@ -76,17 +73,12 @@ proof fn one_more(operation: Operation, before: [Exact], last: Exact) {
 
 proof fn list_of_one(operation: Operation, only: Exact) {
   claim operation.over([only]) == only.reduced()
-
-  one_more(operation, [], only)
 }
 
 // What stands for the start of a list still does once both have its next item.
 proof fn both_take_the_next(operation: Operation, done: [Exact], list: [Exact], at: Int) {
   require 0 <= at < list.size, operation.over(done) == operation.over(list[..at])
   claim operation.over(done + [list[at]]) == operation.over(list[..at + 1])
-
-  one_more(operation, done, list[at])
-  one_more(operation, list[..at], list[at])
 }
 
 proof fn answer_is_a_fraction(operation: Operation, list: [Exact]) {
@@ -106,9 +98,7 @@ pub proof fn order_changes_nothing(operation: Operation, a: [Exact], b: [Exact])
   decreases a.size
   claim operation.over(a) == operation.over(b)
 
-  permutation_size(a, b)
   last = a.last() else return
-  permutation_count_of(a, b, last)
   at = b.find(last) else return
   rest = b[..at] + b[at + 1..]
   any_item_can_go_last(operation, b, at)
