@@ -106,19 +106,20 @@ These hold for all eight integer types, and for every input, so long as the call
 - `round`, `round_to` and `scale` follow the rule that you name, and overflow only if the rounded answer doesn't fit.
 - `to_fixed` follows the rule too. It prints exactly the places that you ask for, and a minus sign only if the rounded number is below 0.
 - `closest` keeps to the denominator limit, and no fraction within the limit is closer. A tie goes to the smaller denominator, and then toward 0. It never overflows.
-- `closest_to_float` does the same for any finite float, however large or small, and overflows only if that closest fraction doesn't fit. `from_float` gives a finite float's exact value, and overflows only if that doesn't fit.
+- `closest_to_float` chooses as `closest` does, for any finite float, however large or small. It overflows only if that closest fraction doesn't fit.
+- `from_float` gives a finite float's exact value, and overflows only if that doesn't fit.
 - `closest_within`, `closest_measure` and `closest_wheels` give a fraction that you allowed, on the side that you asked for. No allowed fraction on that side is closer, and ties go as for `closest`. They fail with `:not_positive` exactly when a limit or a listed number is 0 or less, and with `:nothing_allowed` only when that's true.
 - Of those three, only `closest_measure` can overflow, and only if the closest doesn't fit. `closest_wheels` gives the counts of two different wheels in your list, and no two there with that ratio are smaller.
 - `closest_to_float_within` gives the closest fraction within both limits to any finite float. It overflows only if that's negative and the type is unsigned.
 - `simplest_between` gives a fraction that's between the two, and no other there has a smaller denominator or a numerator nearer to 0. It fails only if no fraction of the type is between them.
-- `parse` gives exactly the number that's written. It fails only if the text isn't a number, divides by zero or has lowest terms that don't fit, and it says which.
+- `parse` gives the exact value of a fraction, a mixed number or a decimal. It fails only if the text isn't in a form that it takes, divides by zero or has lowest terms that don't fit, and it says which. Those forms are in the table above, and don't include "1½", "1,000", "3/-4" or "1 3/2".
 - `to_decimal` prints the exact decimal, and no other decimal for that fraction has fewer places. It fails exactly when every one has more than `max_places`.
 - Whatever `"{x}"`, `to_mixed` or `to_decimal` prints, `parse` reads back as the same fraction.
 - Every call ends, and none panics.
 
 ## Where the proofs stop
-- **Memory and time.** Running out of memory stops the program, and no proof rules that out, or says how long a call takes. `to_fixed` needs about two bytes for each place, so it stops the program if you ask for 2^56 - 1 of them. `to_decimal` needs about one for each place up to `max_places`, even if it then fails, what `parse` needs grows with the text, and what `total` and `product` need grows with the list. If `places`, `max_places` or the text comes from outside, limit it first.
-- **What a text or a float means.** The proofs take that from `meaning` in core/notation.stet, and from `exact_value` in core/floats.stet, which follows IEEE 754. That those say the right thing is tested, against a separate reader on every short text from a small alphabet, and against big integers at every exponent.
+- **Memory and time.** No proof says how long a call takes, or rules out running out of memory, which stops the program. `to_fixed` needs about two bytes for each place, so a billion places take 2 GB. `to_decimal` needs about one for each place that it works out, up to `max_places`, even if it then fails. `parse` needs more for a longer text, and `total` and `product` for a longer list. If a count of places, a text or a list comes from outside, limit it first.
+- **What a text or a float means.** The proofs rely on two definitions, which are tested. `meaning`, in core/notation.stet, says which texts are numbers and what each is worth. It's compared with a separate reader, on every short text from a small alphabet. `exact_value`, in core/floats.stet, says what a float is worth by IEEE 754. It's compared with big integers at every exponent.
 - **Stet's libraries.** The proofs rely on the claims of `std` and `big`, which are proved separately.
 
 ## What's only tested
