@@ -115,6 +115,26 @@ test "floats with both terms limited" {
   expect Fraction.closest_to_float_within(-1e300, 7, 9) == Fraction.whole(-7)
 }
 
+test "floats tie as fractions do, whether or not the numerator is limited" {
+  (x, limit, whole) = each((0.75, 2, 1), (0.25, 2, 0), (-2.5, 1, -2))
+  expect Fraction.closest_to_float(x, limit) == Fraction.whole(whole)
+  expect Fraction.closest_to_float_within(x, 9, limit) == Fraction.whole(whole)
+}
+
+test "a float just outside the type's range overflows only if its closest does" {
+  expect Fraction<u8>.closest_to_float(255.5, 1) == Fraction<u8>.whole(255)
+  expect Fraction<u8>.closest_to_float(-0.5, 1) == Fraction<u8>.whole(0)
+  expect Fraction<u8>.closest_to_float(each(255.75, -0.75), 1) fails :overflow
+  expect Fraction<u8>.closest_to_float_within(255.75, 255, 1) == Fraction<u8>.whole(255)
+}
+
+test "a denominator limit is checked before the float is" {
+  expect Fraction.closest_to_float(F64.nan(), 0) fails :not_positive
+  infinity = each(F64.infinity(), -F64.infinity())
+  expect Fraction.closest_to_float(infinity, -1) fails :not_positive
+  expect Fraction.closest_to_float(infinity, 1) fails :not_finite
+}
+
 test "both limits are checked before the float is" {
   x = each(F64.nan(), F64.infinity(), -F64.infinity())
   expect Fraction.closest_to_float_within(x, 1, 1) fails :not_finite

@@ -83,6 +83,15 @@ test "anything else is refused" {
   expect Fraction<Int>.parse(text) fails :malformed
 }
 
+test "other ways that people write a ratio are refused" {
+  expect Fraction<Int>.parse(each("16:9", "50%", "1-1/2", "1½", "0.333...")) fails :malformed
+}
+
+test "a mixed number can go over a line break, but only after a space" {
+  expect Fraction<Int>.parse("1 \n1/2") == Fraction(3, 2)
+  expect Fraction<Int>.parse("1\n1/2") fails :malformed
+}
+
 test "a numerator with a space in its thousands isn't taken for a mixed number" {
   text = each("1 000/3", "1 024/768", "30 000/1001", "-48 000 / 441")
   expect Fraction<Int>.parse(text) fails :malformed
@@ -155,4 +164,15 @@ test "JSON holds a fraction as its text, and can't bring in one that isn't reduc
   expect json.encode(Ingredient { cups: Fraction<i16>(3, 4) }) == `{"cups":"3/4"}`
   expect json.decode<Ingredient>(`{"cups":"6/8"}`).cups == Fraction<i16>(3, 4)
   expect json.try_decode<Ingredient>(`{"cups":"1/0"}`) is none
+}
+
+test "JSON reads any text that parse does, and no number" {
+  expect json.decode<Fraction<Int>>(`"0.75"`) == Fraction(3, 4)
+  expect json.decode<Fraction<Int>>(`"1 1/2"`) == Fraction(3, 2)
+  expect json.try_decode<Fraction<Int>>(each("0.75", "2")) is none
+}
+
+test "JSON refuses a fraction whose lowest terms don't fit" {
+  expect json.decode<Fraction<u8>>(`"510/4"`) == Fraction<u8>(255, 2)
+  expect json.try_decode<Fraction<u8>>(each(`"257/2"`, `"-1/2"`)) is none
 }

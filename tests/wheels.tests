@@ -34,6 +34,10 @@ test "a count serves on both sides only if it's listed twice" {
   expect on_each_side(Fraction.whole(1), at_hand + [40]) == ["40:40", "40:40", "40:40"]
 }
 
+test "two equal wheels are the only pair, however far off they are" {
+  expect on_each_side(Fraction.whole(3), [40, 40]) == ["40:40", "40:40", "nothing_allowed"]
+}
+
 test "pi from one wheel of each count" {
   teeth = List.filled_by(108, at => 20 + at)
   expect Fraction<Int>.parse("3.14159265").closest_wheels(teeth) == Wheels { top: 66, bottom: 21 }

@@ -20,6 +20,12 @@ test "targets beyond the largest and the smallest that are allowed" {
   expect Fraction<i8>.whole(-128).closest_within(127, 127) == Fraction<i8>.whole(-127)
 }
 
+test "a denominator limit allows the lowest numerator, which no limit on both terms can" {
+  target = Fraction<i8>(-128, 127)
+  expect target.closest(127) == target
+  expect on_each_side(target, 127, 127) == ["-127/126", "-127/126", "-1/1"]
+}
+
 test "a tie goes to the smaller denominator, and then toward 0" {
   expect Fraction(5, 2).closest_within(3, 9) == Fraction.whole(2)
   expect Fraction(-5, 2).closest_within(3, 9) == Fraction.whole(-2)
