@@ -1,5 +1,6 @@
-import fractions { Fraction, Whole }
+import fractions { Fraction }
 import ./model { outcome }
+import ./ranges { Ranged }
 
 test "a third times three is one" {
   expect Fraction(1, 3).mul(Fraction.whole(3)) == Fraction.whole(1)
@@ -27,29 +28,29 @@ test "an answer that doesn't fit says so" {
   expect Fraction.whole(Int.min_value()).reciprocal() fails :overflow
 }
 
-fn check<T: Whole>(a: Fraction<T>, b: Fraction<T>, low: i128, high: i128) {
+fn check<T: Ranged>(a: Fraction<T>, b: Fraction<T>) {
   x = model.of(a)
   y = model.of(b)
-  expect outcome(() => a.add(b)) == x.add(y).outcome(low, high)
-  expect outcome(() => a.sub(b)) == x.sub(y).outcome(low, high)
-  expect outcome(() => a.mul(b)) == x.mul(y).outcome(low, high)
-  expect outcome(() => a.div(b)) == x.mul(y.flipped()).outcome(low, high)
-  expect outcome(() => a.neg()) == x.neg().outcome(low, high)
-  expect outcome(() => a.abs()) == x.abs().outcome(low, high)
-  expect outcome(() => a.reciprocal()) == x.flipped().outcome(low, high)
+  expect outcome(() => a.add(b)) == x.add(y).outcome<T>()
+  expect outcome(() => a.sub(b)) == x.sub(y).outcome<T>()
+  expect outcome(() => a.mul(b)) == x.mul(y).outcome<T>()
+  expect outcome(() => a.div(b)) == x.mul(y.flipped()).outcome<T>()
+  expect outcome(() => a.neg()) == x.neg().outcome<T>()
+  expect outcome(() => a.abs()) == x.abs().outcome<T>()
+  expect outcome(() => a.reciprocal()) == x.flipped().outcome<T>()
 }
 
-fn check_all_pairs<T: Whole>(numbers: [T], low: i128, high: i128) {
+fn check_all_pairs<T: Ranged>(numbers: [T]) {
   all = model.fractions_of(numbers)
   for a in all {
-    for b in all { check(a, b, low, high) }
+    for b in all { check(a, b) }
   }
 }
 
 test "arithmetic agrees with big integers at the ends of the ranges" {
-  check_all_pairs(model.edges_of_i8, -128, 127)
-  check_all_pairs(model.edges_of_int, Int.min_value(), Int.max_value())
-  check_all_pairs(model.edges_of_u64, 0, u64.max_value())
+  check_all_pairs(model.edges_of_i8)
+  check_all_pairs(model.edges_of_int)
+  check_all_pairs(model.edges_of_u64)
 }
 
 test "arithmetic agrees with big integers for any numbers" (
@@ -60,10 +61,10 @@ test "arithmetic agrees with big integers for any numbers" (
   e: [u32; 3],
   f: [u64; 3],
 ) {
-  check_all_pairs(a, -32_768, 32_767)
-  check_all_pairs(b, i32.min_value(), i32.max_value())
-  check_all_pairs(c, 0, 255)
-  check_all_pairs(d, 0, 65_535)
-  check_all_pairs(e, 0, u32.max_value())
-  check_all_pairs(f, 0, u64.max_value())
+  check_all_pairs(a)
+  check_all_pairs(b)
+  check_all_pairs(c)
+  check_all_pairs(d)
+  check_all_pairs(e)
+  check_all_pairs(f)
 }

@@ -1,5 +1,6 @@
-import fractions { Fraction, Whole }
+import fractions { Fraction }
 import ./model { integer, outcome }
+import ./ranges { Ranged }
 
 test "the well-known approximations of pi" {
   pi = Fraction(3_141_592_653_589_793, 1_000_000_000_000_000)
@@ -39,19 +40,19 @@ test "every i8 fraction gets what trying all the denominators finds" {
   }
 }
 
-fn check_closest<T: Whole>(numbers: [T], low: i128, high: i128) {
+fn check_closest<T: Ranged>(numbers: [T]) {
   for fraction in model.fractions_of(numbers) {
     for limit in numbers.filter(number => integer(number).sign() > 0) {
       expect outcome(() => fraction.closest(limit))
-        == model.of(fraction).closest(integer(limit)).outcome(low, high)
+        == model.of(fraction).closest(integer(limit)).outcome<T>()
     }
   }
 }
 
 test "it agrees with continued fractions at the ends of the ranges" {
-  check_closest(model.edges_of_i8, -128, 127)
-  check_closest(model.edges_of_int, Int.min_value(), Int.max_value())
-  check_closest(model.edges_of_u64, 0, u64.max_value())
+  check_closest(model.edges_of_i8)
+  check_closest(model.edges_of_int)
+  check_closest(model.edges_of_u64)
 }
 
 test "the longest runs and the deepest searches finish at once" {

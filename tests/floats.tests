@@ -2,6 +2,7 @@ import big { Integer }
 import fractions { Fraction, Whole }
 import math { pi }
 import ./model { Model, integer, outcome }
+import ./ranges { Ranged }
 
 test "a float's exact value" {
   expect Fraction<Int>.from_float(-2.75) == Fraction(-11, 4)
@@ -53,9 +54,8 @@ fn exact_value(x: F64) -> Model {
 
 fn check_exact_value(x: F64) {
   value = exact_value(x)
-  expect outcome(() => Fraction<u64>.from_float(x)) == value.outcome(0, u64.max_value())
-  expect outcome(() => Fraction<Int>.from_float(x))
-    == value.outcome(Int.min_value(), Int.max_value())
+  expect outcome(() => Fraction<u64>.from_float(x)) == value.outcome<u64>()
+  expect outcome(() => Fraction<Int>.from_float(x)) == value.outcome<Int>()
 }
 
 test "exact values agree with big integers at every exponent" {
@@ -78,21 +78,19 @@ test "no fraction is closer to a float" (mantissa: i32, shift: u8, limit: u8) {
   }
 }
 
-fn check_closest<T: Whole>(x: F64, limit: T, low: i128, high: i128) {
+fn check_closest<T: Ranged>(x: F64, limit: T) {
   expect outcome(() => Fraction.closest_to_float(x, limit))
-    == exact_value(x).closest(integer(limit)).outcome(low, high)
+    == exact_value(x).closest(integer(limit)).outcome<T>()
 }
 
 test "the closest fraction agrees with continued fractions at every exponent" {
   mantissa = each(1.0, -1.0, 1.5, -1.5, pi / 2.0, -1.9999999999999998)
   for exponent in -1074..=1023 {
     x = mantissa.ldexp(exponent)
-    for limit in [1, 1000, 1_000_000_000, Int.max_value()] {
-      check_closest(x, limit, Int.min_value(), Int.max_value())
-    }
+    for limit in [1, 1000, 1_000_000_000, Int.max_value()] { check_closest(x, limit) }
 
-    check_closest(x, u64.max_value(), 0, u64.max_value())
-    check_closest(x, i8.max_value(), -128, 127)
+    check_closest(x, u64.max_value())
+    check_closest(x, i8.max_value())
   }
 }
 
@@ -102,8 +100,8 @@ test "the closest fraction agrees with continued fractions at limits of every si
 ) {
   x = (F64(mantissa) / 7.0).ldexp(-Int(shift % 130))
   for bits in 0..63 {
-    check_closest(x, Int.max_value() >> bits, Int.min_value(), Int.max_value())
-    check_closest(x, u64.max_value() >> bits, 0, u64.max_value())
+    check_closest(x, Int.max_value() >> bits)
+    check_closest(x, u64.max_value() >> bits)
   }
 }
 
@@ -142,20 +140,20 @@ test "both limits are checked before the float is" {
   expect Fraction.closest_to_float_within(x, 1, -1) fails :not_positive
 }
 
-fn check_within<T: Whole>(x: F64, max_top: T, max_bottom: T, low: i128, high: i128) {
+fn check_within<T: Ranged>(x: F64, max_top: T, max_bottom: T) {
   value = exact_value(x)
   candidates = value.candidates_within(integer(max_top), integer(max_bottom))
   expect outcome(() => Fraction.closest_to_float_within(x, max_top, max_bottom))
-    == value.choice(candidates, :closest, low, high)
+    == value.choice<T>(candidates, :closest)
 }
 
 test "limits on both terms agree with continued fractions at every exponent" {
   mantissa = each(1.0, -1.0, 1.5, pi / 2.0, -1.9999999999999998)
   for exponent in -1074..=1023 {
     x = mantissa.ldexp(exponent)
-    check_within(x, 1000, Int.max_value(), Int.min_value(), Int.max_value())
-    check_within(x, u64.max_value(), u64.max_value(), 0, u64.max_value())
-    check_within(x, i8.max_value(), 1, -128, 127)
+    check_within(x, 1000, Int.max_value())
+    check_within(x, u64.max_value(), u64.max_value())
+    check_within(x, i8.max_value(), 1)
   }
 }
 
@@ -167,7 +165,7 @@ test "limits on both terms agree with continued fractions at limits of every siz
   x = (F64(mantissa) / 7.0).ldexp(-Int(shift % 130))
   for bits in 0..63 {
     (max_top, max_bottom) = (Int.max_value() >> (top_bits % 63), Int.max_value() >> bits)
-    check_within(x, max_top, max_bottom, Int.min_value(), Int.max_value())
+    check_within(x, max_top, max_bottom)
   }
 }
 

@@ -81,7 +81,7 @@ fn by_scanning(text: Str) -> Text {
   size = (if text.has('/') { scanner.slashed() } else { scanner.decimal() }) else return "malformed"
   _ = scanner.run_of(whitespace)
   if scanner.at < text.size { return "malformed" }
-  (if sign < 0 { size.neg() } else { size }).outcome(Int.min_value(), Int.max_value())
+  (if sign < 0 { size.neg() } else { size }).outcome<Int>()
 }
 
 // Tries every text that's made of the start and up to this many more pieces.

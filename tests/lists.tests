@@ -1,5 +1,6 @@
 import fractions { Fraction, Whole }
 import ./model { Model, integer, outcome }
+import ./ranges { Ranged }
 
 fn parsed<T: Whole>(texts: [Str]) -> List<Fraction<T>> {
   texts.map(text => Fraction<T>.parse(text))
@@ -88,7 +89,7 @@ test "a product that fits is given, even if those on the way need thousands of b
   expect Fraction.product(tiny) fails :overflow
 }
 
-fn check<T: Whole>(list: [Fraction<T>], low: i128, high: i128) {
+fn check<T: Ranged>(list: [Fraction<T>]) {
   var sum = Model { top: integer(0), bottom: integer(1) }
   var product = Model { top: integer(1), bottom: integer(1) }
   for x in list {
@@ -96,31 +97,31 @@ fn check<T: Whole>(list: [Fraction<T>], low: i128, high: i128) {
     product = product.mul(model.of(x))
   }
 
-  expect outcome(() => Fraction.total(list)) == sum.outcome(low, high)
-  expect outcome(() => Fraction.total(list.reversed())) == sum.outcome(low, high)
-  expect outcome(() => Fraction.product(list)) == product.outcome(low, high)
-  expect outcome(() => Fraction.product(list.reversed())) == product.outcome(low, high)
+  expect outcome(() => Fraction.total(list)) == sum.outcome<T>()
+  expect outcome(() => Fraction.total(list.reversed())) == sum.outcome<T>()
+  expect outcome(() => Fraction.product(list)) == product.outcome<T>()
+  expect outcome(() => Fraction.product(list.reversed())) == product.outcome<T>()
 }
 
-fn check_all<T: Whole>(numbers: [T], low: i128, high: i128) {
+fn check_all<T: Ranged>(numbers: [T]) {
   all = model.fractions_of(numbers)
   for at, a in all {
-    check(all[at..], low, high)
+    check(all[at..])
     for b in all {
       expect outcome(() => Fraction.total([a, b])) == outcome(() => a.add(b))
       expect outcome(() => Fraction.product([a, b])) == outcome(() => a.mul(b))
 
       // The third may cancel the first, after a step that's far too large.
-      check([a, b, a.neg() catch _ { a }], low, high)
-      check([a, b, a.reciprocal() catch _ { a }], low, high)
+      check([a, b, a.neg() catch _ { a }])
+      check([a, b, a.reciprocal() catch _ { a }])
     }
   }
 }
 
 test "lists agree with big integers at the ends of the ranges" {
-  check_all(model.edges_of_i8, -128, 127)
-  check_all(model.edges_of_int, Int.min_value(), Int.max_value())
-  check_all(model.edges_of_u64, 0, u64.max_value())
+  check_all(model.edges_of_i8)
+  check_all(model.edges_of_int)
+  check_all(model.edges_of_u64)
 }
 
 test "lists agree with big integers for any signed numbers" (
@@ -129,10 +130,10 @@ test "lists agree with big integers for any signed numbers" (
   c: [i32; 3],
   d: [Int; 3],
 ) {
-  check_all(a, -128, 127)
-  check_all(b, -32_768, 32_767)
-  check_all(c, i32.min_value(), i32.max_value())
-  check_all(d, Int.min_value(), Int.max_value())
+  check_all(a)
+  check_all(b)
+  check_all(c)
+  check_all(d)
 }
 
 test "lists agree with big integers for any unsigned numbers" (
@@ -141,8 +142,8 @@ test "lists agree with big integers for any unsigned numbers" (
   c: [u32; 3],
   d: [u64; 3],
 ) {
-  check_all(a, 0, 255)
-  check_all(b, 0, 65_535)
-  check_all(c, 0, u32.max_value())
-  check_all(d, 0, u64.max_value())
+  check_all(a)
+  check_all(b)
+  check_all(c)
+  check_all(d)
 }

@@ -1,5 +1,6 @@
 import fractions { Fraction, Side, Whole }
 import ./model { Model, integer, outcome }
+import ./ranges { Ranged }
 
 // The answers for closest, at most and at least.
 fn on_each_side<T: Whole>(target: Fraction<T>, measures: [T]) -> List<Text> {
@@ -45,7 +46,7 @@ test "no measures allow nothing, and one of 0 or less isn't positive" {
 }
 
 // Tries the multiples of each measure that are beside the target.
-fn check<T: Whole>(target: Fraction<T>, measures: [T], low: i128, high: i128) {
+fn check<T: Ranged>(target: Fraction<T>, measures: [T]) {
   x = model.of(target)
   var candidates = List<Model>()
   for measure in measures {
@@ -55,35 +56,35 @@ fn check<T: Whole>(target: Fraction<T>, measures: [T], low: i128, high: i128) {
     }
   }
 
-  expected = Side.all.map(side => x.choice(candidates, side, low, high))
+  expected = Side.all.map(side => x.choice<T>(candidates, side))
   expect on_each_side(target, measures) == expected
   expect on_each_side(target, measures.reversed()) == expected
 }
 
-fn check_all<T: Whole>(numbers: [T], low: i128, high: i128) {
+fn check_all<T: Ranged>(numbers: [T]) {
   measures = numbers.filter(number => integer(number).sign() > 0)
   for target in model.fractions_of(numbers) {
-    check(target, measures, low, high)
+    check(target, measures)
     for at in 0..measures.size {
-      check(target, measures[at..at + 1], low, high)
-      check(target, measures[at..].first_items(2), low, high)
+      check(target, measures[at..at + 1])
+      check(target, measures[at..].first_items(2))
     }
   }
 }
 
 test "it agrees with big integers on small fractions, where ties are common" {
   for n in -128..=127 {
-    for d in [24, 40, 70] { check(Fraction(i8(n), i8(d)), [4, 5, 6, 7], -128, 127) }
+    for d in [24, 40, 70] { check(Fraction(i8(n), i8(d)), [4, 5, 6, 7]) }
   }
 }
 
 test "it agrees with big integers at the ends of the ranges" {
-  check_all(model.edges_of_i8, -128, 127)
-  check_all(model.edges_of_int, Int.min_value(), Int.max_value())
-  check_all(model.edges_of_u64, 0, u64.max_value())
+  check_all(model.edges_of_i8)
+  check_all(model.edges_of_int)
+  check_all(model.edges_of_u64)
 }
 
 test "it agrees with big integers for any numbers" (a: [i8; 3], b: [u64; 3]) {
-  check_all(a, -128, 127)
-  check_all(b, 0, u64.max_value())
+  check_all(a)
+  check_all(b)
 }

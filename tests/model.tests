@@ -3,6 +3,7 @@
 
 import big { Integer }
 import fractions { Fraction, Problem, Side, Whole }
+import ./ranges { Ranged }
 
 pub data Model { top: Integer, bottom: Integer }
 
@@ -90,8 +91,8 @@ fn Model.lowest_denominator(self) -> Integer {
 }
 
 // What the package should answer, if these are the only fractions that could be the closest.
-pub fn Model.choice(self, candidates: [Model], side: Side, lowest: i128, highest: i128) -> Text {
-  candidates[@best_of(candidates, side) else return "nothing_allowed"].outcome(lowest, highest)
+pub fn Model.choice<T: Ranged>(self, candidates: [Model], side: Side) -> Text {
+  candidates[@best_of(candidates, side) else return "nothing_allowed"].outcome<T>()
 }
 
 // The convergents of the continued fraction that are within both limits, and the furthest step that
@@ -121,12 +122,12 @@ pub fn Model.candidates_within(self, max_top: Integer, max_bottom: Integer) -> L
   [earlier, latest].filter(x => not x.bottom.is_zero())
 }
 
-// What the package should answer: the lowest terms, or the name of a problem.
-pub fn Model.outcome(self, lowest: i128, highest: i128) -> Text {
+// What the package should answer over T: the lowest terms, or the name of a problem.
+pub fn Model.outcome<T: Ranged>(self) -> Text {
   common = @top.magnitude.gcd(@bottom.magnitude).to_integer().mul_int(@bottom.sign())
   top = @top.div_rounded(common, :down) else return "division_by_zero"
   bottom = @bottom.div_rounded(common, :down) else return "division_by_zero"
-  fit = [top, bottom].all(term => term.to_i128() is some(n) and lowest <= n <= highest)
+  fit = [top, bottom].all(term => term.to_i128() is some(n) and T.low <= n <= T.high)
   if fit { "{top}/{bottom}" } else { "overflow" }
 }
 

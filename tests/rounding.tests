@@ -1,5 +1,6 @@
-import fractions { Fraction, Whole }
+import fractions { Fraction }
 import ./model { Model, integer, outcome }
+import ./ranges { Ranged }
 
 // Rounds -5/2, -4/3, 5/3, 2, 5/2 and 7/2.
 fn samples_rounded(rule: Round) -> List<Int> {
@@ -28,7 +29,7 @@ test "rounding to eighths" {
   expect Fraction(1, 3).round_to(each(0, -8), :floor) fails :not_positive
 }
 
-fn check<T: Whole>(numbers: [T], rule: Round, low: i128, high: i128) {
+fn check<T: Ranged>(numbers: [T], rule: Round) {
   one = integer(1)
   for fraction in model.fractions_of(numbers) {
     x = model.of(fraction)
@@ -37,24 +38,23 @@ fn check<T: Whole>(numbers: [T], rule: Round, low: i128, high: i128) {
     for number in numbers {
       count = x.top.mul(integer(number)).div_rounded(x.bottom, rule) else never
       scaled = Model { top: count, bottom: one }
-      expect outcome(() => Fraction.whole(fraction.scale(number, rule)))
-        == scaled.outcome(low, high)
+      expect outcome(() => Fraction.whole(fraction.scale(number, rule))) == scaled.outcome<T>()
 
       if integer(number).sign() <= 0 { continue }
       in_parts = Model { top: count, bottom: integer(number) }
-      expect outcome(() => fraction.round_to(number, rule)) == in_parts.outcome(low, high)
+      expect outcome(() => fraction.round_to(number, rule)) == in_parts.outcome<T>()
     }
   }
 }
 
 test "rounding agrees with big integers at the ends of the ranges" {
   rule = each(Round.all)
-  check(model.edges_of_i8, rule, -128, 127)
-  check(model.edges_of_int, rule, Int.min_value(), Int.max_value())
-  check(model.edges_of_u64, rule, 0, u64.max_value())
+  check(model.edges_of_i8, rule)
+  check(model.edges_of_int, rule)
+  check(model.edges_of_u64, rule)
 }
 
 test "rounding agrees with big integers for any numbers" (a: [i8; 3], b: [u64; 3], rule: Round) {
-  check(a, rule, -128, 127)
-  check(b, rule, 0, u64.max_value())
+  check(a, rule)
+  check(b, rule)
 }

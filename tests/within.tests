@@ -1,5 +1,6 @@
 import fractions { Fraction, Side, Whole }
 import ./model { integer, outcome }
+import ./ranges { Ranged }
 
 // The answers for closest, at most and at least.
 fn on_each_side<T: Whole>(target: Fraction<T>, max_top: T, max_bottom: T) -> List<Text> {
@@ -55,11 +56,11 @@ test "small fractions get what trying every allowed one finds" {
   allowed = terms.map(x => model.of(x))
   for target in model.fractions_of([-15, -8, -1, 0, 1, 2, 3, 4, 5, 7, 11, 12, 24]) {
     expect on_each_side(target, max_top, max_bottom)
-      == Side.all.map(side => model.of(target).choice(allowed, side, -128, 127))
+      == Side.all.map(side => model.of(target).choice<Int>(allowed, side))
   }
 }
 
-fn check<T: Whole>(numbers: [T], low: i128, high: i128) {
+fn check<T: Ranged>(numbers: [T]) {
   limits = numbers.filter(number => integer(number).sign() > 0)
   for target in model.fractions_of(numbers) {
     x = model.of(target)
@@ -67,19 +68,19 @@ fn check<T: Whole>(numbers: [T], low: i128, high: i128) {
       for max_bottom in limits {
         candidates = x.candidates_within(integer(max_top), integer(max_bottom))
         expect on_each_side(target, max_top, max_bottom)
-          == Side.all.map(side => x.choice(candidates, side, low, high))
+          == Side.all.map(side => x.choice<T>(candidates, side))
       }
     }
   }
 }
 
 test "it agrees with continued fractions at the ends of the ranges" {
-  check(model.edges_of_i8, -128, 127)
-  check(model.edges_of_int, Int.min_value(), Int.max_value())
-  check(model.edges_of_u64, 0, u64.max_value())
+  check(model.edges_of_i8)
+  check(model.edges_of_int)
+  check(model.edges_of_u64)
 }
 
 test "it agrees with continued fractions for any numbers" (a: [i16; 3], b: [u64; 3]) {
-  check(a, -0x8000, 0x7fff)
-  check(b, 0, u64.max_value())
+  check(a)
+  check(b)
 }
