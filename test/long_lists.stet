@@ -5,7 +5,7 @@ import fractions { Fraction, Problem }
 
 const count = 100_000
 
-fn check(
+fn check_answer_and_time(
   name: Str,
   expected: Fraction<Int>,
   limit: Duration,
@@ -21,14 +21,19 @@ fn check(
 
 fn main() {
   lengths = List.filled_by(count, at => Fraction(at + 1, 16))
-  check("the cut list", Fraction(count * (count + 1) / 2, 16), 500ms, () => Fraction.total(lengths))
+  check_answer_and_time(
+    "the cut list",
+    Fraction(count * (count + 1) / 2, 16),
+    500ms,
+    () => Fraction.total(lengths),
+  )
 
   // Nothing cancels until the second half.
   kept = Fraction(-3, 7)
   slivers = List.filled_by(count / 2, at => Fraction(1, Int.max_value() - at))
   terms = slivers + [kept] + slivers.map(x => x.neg())
-  check("the hard total", kept, 10s, () => Fraction.total(terms))
+  check_answer_and_time("the hard total", kept, 10s, () => Fraction.total(terms))
 
   stages = slivers + [kept] + slivers.map(x => x.reciprocal())
-  check("the hard product", kept, 10s, () => Fraction.product(stages))
+  check_answer_and_time("the hard product", kept, 10s, () => Fraction.product(stages))
 }

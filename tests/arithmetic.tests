@@ -28,7 +28,7 @@ test "an answer that doesn't fit says so" {
   expect Fraction.whole(Int.min_value()).reciprocal() fails :overflow
 }
 
-fn check<T: Ranged>(a: Fraction<T>, b: Fraction<T>) {
+fn check_each_operation<T: Ranged>(a: Fraction<T>, b: Fraction<T>) {
   x = model.of(a)
   y = model.of(b)
   expect outcome(() => a.add(b)) == x.add(y).outcome<T>()
@@ -40,17 +40,17 @@ fn check<T: Ranged>(a: Fraction<T>, b: Fraction<T>) {
   expect outcome(() => a.reciprocal()) == x.flipped().outcome<T>()
 }
 
-fn check_all_pairs<T: Ranged>(numbers: [T]) {
+fn check_arithmetic<T: Ranged>(numbers: [T]) {
   all = model.fractions_of(numbers)
   for a in all {
-    for b in all { check(a, b) }
+    for b in all { check_each_operation(a, b) }
   }
 }
 
 test "arithmetic agrees with big integers at the ends of the ranges" {
-  check_all_pairs(model.edges_of_i8)
-  check_all_pairs(model.edges_of_int)
-  check_all_pairs(model.edges_of_u64)
+  check_arithmetic(model.edges_of_i8)
+  check_arithmetic(model.edges_of_int)
+  check_arithmetic(model.edges_of_u64)
 }
 
 test "arithmetic agrees with big integers for any numbers" (
@@ -61,10 +61,10 @@ test "arithmetic agrees with big integers for any numbers" (
   e: [u32; 3],
   f: [u64; 3],
 ) {
-  check_all_pairs(a)
-  check_all_pairs(b)
-  check_all_pairs(c)
-  check_all_pairs(d)
-  check_all_pairs(e)
-  check_all_pairs(f)
+  check_arithmetic(a)
+  check_arithmetic(b)
+  check_arithmetic(c)
+  check_arithmetic(d)
+  check_arithmetic(e)
+  check_arithmetic(f)
 }

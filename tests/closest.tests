@@ -42,7 +42,7 @@ test "every i8 fraction gets what trying all the denominators finds" {
 
 fn check_closest<T: Ranged>(numbers: [T]) {
   for fraction in model.fractions_of(numbers) {
-    for limit in numbers.filter(number => integer(number).sign() > 0) {
+    for limit in model.positives(numbers) {
       expect outcome(() => fraction.closest(limit))
         == model.of(fraction).closest(integer(limit)).outcome<T>()
     }

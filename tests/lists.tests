@@ -6,12 +6,12 @@ fn parsed<T: Whole>(texts: [Str]) -> List<Fraction<T>> {
   texts.map(text => Fraction<T>.parse(text))
 }
 
-fn total_of<T: Whole>(texts: [Str]) -> Text {
+fn total_outcome<T: Whole>(texts: [Str]) -> Text {
   list = parsed<T>(texts)
   outcome(() => Fraction.total(list))
 }
 
-fn product_of<T: Whole>(texts: [Str]) -> Text {
+fn product_outcome<T: Whole>(texts: [Str]) -> Text {
   list = parsed<T>(texts)
   outcome(() => Fraction.product(list))
 }
@@ -26,21 +26,21 @@ test "a recipe is totaled, before and after it's scaled" {
 }
 
 test "a total counts each repeat, and each negative fraction" {
-  expect total_of<Int>(["1/3", "1/3", "1/3"]) == "1/1"
-  expect total_of<Int>(["1/2", "-1/3", "-1/6"]) == "0/1"
+  expect total_outcome<Int>(["1/3", "1/3", "1/3"]) == "1/1"
+  expect total_outcome<Int>(["1/2", "-1/3", "-1/6"]) == "0/1"
   expect Fraction.total(List.filled(100_000, Fraction(3, 16))) == Fraction.whole(18_750)
 }
 
 test "an empty list totals 0, and a list of one gives that fraction" {
   expect Fraction<Int>.total([]) == Fraction.whole(0)
-  expect total_of<i8>(["-128/127"]) == "-128/127"
+  expect total_outcome<i8>(["-128/127"]) == "-128/127"
 }
 
 test "a total overflows just when it doesn't fit" {
-  expect total_of<u8>(["100", "100", "55"]) == "255/1"
-  expect total_of<u8>(["100", "100", "56"]) == "overflow"
-  expect total_of<i8>(["100", "100", "-100"]) == "100/1"
-  expect total_of<u8>(["1/251", "1/241", "250/251", "240/241"]) == "2/1"
+  expect total_outcome<u8>(["100", "100", "55"]) == "255/1"
+  expect total_outcome<u8>(["100", "100", "56"]) == "overflow"
+  expect total_outcome<i8>(["100", "100", "-100"]) == "100/1"
+  expect total_outcome<u8>(["1/251", "1/241", "250/251", "240/241"]) == "2/1"
 }
 
 test "a total that fits is given, even if the sums on the way need thousands of bits" {
@@ -61,22 +61,22 @@ test "a gear train's stages multiply to its whole ratio" {
 }
 
 test "a product counts each repeat, each sign and each zero" {
-  expect product_of<Int>(["2/3", "2/3", "2/3"]) == "8/27"
-  expect product_of<Int>(["-2/3", "3/4", "-1/2"]) == "1/4"
-  expect product_of<Int>(["1/2", "0", "3"]) == "0/1"
+  expect product_outcome<Int>(["2/3", "2/3", "2/3"]) == "8/27"
+  expect product_outcome<Int>(["-2/3", "3/4", "-1/2"]) == "1/4"
+  expect product_outcome<Int>(["1/2", "0", "3"]) == "0/1"
 }
 
 test "an empty list's product is 1, and a list of one gives that fraction" {
   expect Fraction<Int>.product([]) == Fraction.whole(1)
-  expect product_of<i8>(["-128/127"]) == "-128/127"
+  expect product_outcome<i8>(["-128/127"]) == "-128/127"
 }
 
 test "a product overflows just when it doesn't fit" {
-  expect product_of<u8>(["3", "5", "17"]) == "255/1"
-  expect product_of<u8>(["1/4", "1/8", "1/8"]) == "overflow"
-  expect product_of<u8>(["1/4", "1/8", "1/8", "2"]) == "1/128"
-  expect product_of<i8>(["-128", "-1"]) == "overflow"
-  expect product_of<i8>(["-128", "-1", "-1"]) == "-128/1"
+  expect product_outcome<u8>(["3", "5", "17"]) == "255/1"
+  expect product_outcome<u8>(["1/4", "1/8", "1/8"]) == "overflow"
+  expect product_outcome<u8>(["1/4", "1/8", "1/8", "2"]) == "1/128"
+  expect product_outcome<i8>(["-128", "-1"]) == "overflow"
+  expect product_outcome<i8>(["-128", "-1", "-1"]) == "-128/1"
 }
 
 test "a product that fits is given, even if those on the way need thousands of bits" {
@@ -89,7 +89,7 @@ test "a product that fits is given, even if those on the way need thousands of b
   expect Fraction.product(tiny) fails :overflow
 }
 
-fn check<T: Ranged>(list: [Fraction<T>]) {
+fn check_total_and_product<T: Ranged>(list: [Fraction<T>]) {
   var sum = Model { top: integer(0), bottom: integer(1) }
   var product = Model { top: integer(1), bottom: integer(1) }
   for x in list {
@@ -103,25 +103,25 @@ fn check<T: Ranged>(list: [Fraction<T>]) {
   expect outcome(() => Fraction.product(list.reversed())) == product.outcome<T>()
 }
 
-fn check_all<T: Ranged>(numbers: [T]) {
+fn check_lists_made_of<T: Ranged>(numbers: [T]) {
   all = model.fractions_of(numbers)
   for at, a in all {
-    check(all[at..])
+    check_total_and_product(all[at..])
     for b in all {
       expect outcome(() => Fraction.total([a, b])) == outcome(() => a.add(b))
       expect outcome(() => Fraction.product([a, b])) == outcome(() => a.mul(b))
 
       // The third may cancel the first, after a step that's far too large.
-      check([a, b, a.neg() catch _ { a }])
-      check([a, b, a.reciprocal() catch _ { a }])
+      check_total_and_product([a, b, a.neg() catch _ { a }])
+      check_total_and_product([a, b, a.reciprocal() catch _ { a }])
     }
   }
 }
 
 test "lists agree with big integers at the ends of the ranges" {
-  check_all(model.edges_of_i8)
-  check_all(model.edges_of_int)
-  check_all(model.edges_of_u64)
+  check_lists_made_of(model.edges_of_i8)
+  check_lists_made_of(model.edges_of_int)
+  check_lists_made_of(model.edges_of_u64)
 }
 
 test "lists agree with big integers for any signed numbers" (
@@ -130,10 +130,10 @@ test "lists agree with big integers for any signed numbers" (
   c: [i32; 3],
   d: [Int; 3],
 ) {
-  check_all(a)
-  check_all(b)
-  check_all(c)
-  check_all(d)
+  check_lists_made_of(a)
+  check_lists_made_of(b)
+  check_lists_made_of(c)
+  check_lists_made_of(d)
 }
 
 test "lists agree with big integers for any unsigned numbers" (
@@ -142,8 +142,8 @@ test "lists agree with big integers for any unsigned numbers" (
   c: [u32; 3],
   d: [u64; 3],
 ) {
-  check_all(a)
-  check_all(b)
-  check_all(c)
-  check_all(d)
+  check_lists_made_of(a)
+  check_lists_made_of(b)
+  check_lists_made_of(c)
+  check_lists_made_of(d)
 }

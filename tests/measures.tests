@@ -46,7 +46,7 @@ test "no measures allow nothing, and one of 0 or less isn't positive" {
 }
 
 // Tries the multiples of each measure that are beside the target.
-fn check<T: Ranged>(target: Fraction<T>, measures: [T]) {
+fn check_closest_measure<T: Ranged>(target: Fraction<T>, measures: [T]) {
   x = model.of(target)
   var candidates = List<Model>()
   for measure in measures {
@@ -61,30 +61,30 @@ fn check<T: Ranged>(target: Fraction<T>, measures: [T]) {
   expect on_each_side(target, measures.reversed()) == expected
 }
 
-fn check_all<T: Ranged>(numbers: [T]) {
-  measures = numbers.filter(number => integer(number).sign() > 0)
+fn check_measures_made_of<T: Ranged>(numbers: [T]) {
+  measures = model.positives(numbers)
   for target in model.fractions_of(numbers) {
-    check(target, measures)
+    check_closest_measure(target, measures)
     for at in 0..measures.size {
-      check(target, measures[at..at + 1])
-      check(target, measures[at..].first_items(2))
+      check_closest_measure(target, measures[at..at + 1])
+      check_closest_measure(target, measures[at..].first_items(2))
     }
   }
 }
 
 test "it agrees with big integers on small fractions, where ties are common" {
   for n in -128..=127 {
-    for d in [24, 40, 70] { check(Fraction(i8(n), i8(d)), [4, 5, 6, 7]) }
+    for d in [24, 40, 70] { check_closest_measure(Fraction(i8(n), i8(d)), [4, 5, 6, 7]) }
   }
 }
 
 test "it agrees with big integers at the ends of the ranges" {
-  check_all(model.edges_of_i8)
-  check_all(model.edges_of_int)
-  check_all(model.edges_of_u64)
+  check_measures_made_of(model.edges_of_i8)
+  check_measures_made_of(model.edges_of_int)
+  check_measures_made_of(model.edges_of_u64)
 }
 
 test "it agrees with big integers for any numbers" (a: [i8; 3], b: [u64; 3]) {
-  check_all(a)
-  check_all(b)
+  check_measures_made_of(a)
+  check_measures_made_of(b)
 }

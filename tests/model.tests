@@ -149,6 +149,11 @@ pub fn fractions_of<T: Whole>(numbers: [T]) -> List<Fraction<T>> {
   found.keys()
 }
 
+// Those of the numbers that can be a limit, a measure or a count of teeth.
+pub fn positives<T: Whole>(numbers: [T]) -> List<T> {
+  numbers.filter(number => integer(number).sign() > 0)
+}
+
 // The ends of each range, and numbers near them that share large factors.
 pub const edges_of_i8: [i8] = [-128, -127, -6, -1, 0, 2, 3, 64, 126, 127]
 

@@ -29,7 +29,7 @@ test "rounding to eighths" {
   expect Fraction(1, 3).round_to(each(0, -8), :floor) fails :not_positive
 }
 
-fn check<T: Ranged>(numbers: [T], rule: Round) {
+fn check_rounding<T: Ranged>(numbers: [T], rule: Round) {
   one = integer(1)
   for fraction in model.fractions_of(numbers) {
     x = model.of(fraction)
@@ -49,12 +49,12 @@ fn check<T: Ranged>(numbers: [T], rule: Round) {
 
 test "rounding agrees with big integers at the ends of the ranges" {
   rule = each(Round.all)
-  check(model.edges_of_i8, rule)
-  check(model.edges_of_int, rule)
-  check(model.edges_of_u64, rule)
+  check_rounding(model.edges_of_i8, rule)
+  check_rounding(model.edges_of_int, rule)
+  check_rounding(model.edges_of_u64, rule)
 }
 
 test "rounding agrees with big integers for any numbers" (a: [i8; 3], b: [u64; 3], rule: Round) {
-  check(a, rule)
-  check(b, rule)
+  check_rounding(a, rule)
+  check_rounding(b, rule)
 }

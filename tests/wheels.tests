@@ -64,8 +64,8 @@ fn all_pairs<T: Whole>(teeth: [T]) -> List<Model> {
   pairs
 }
 
-fn check<T: Whole>(targets: [T], numbers: [T]) {
-  teeth = numbers.filter(number => integer(number).sign() > 0)
+fn check_closest_wheels<T: Whole>(targets: [T], numbers: [T]) {
+  teeth = model.positives(numbers)
   pairs = all_pairs(teeth)
   for target in model.fractions_of(targets) {
     expected = Side.all.map(side => {
@@ -79,16 +79,16 @@ fn check<T: Whole>(targets: [T], numbers: [T]) {
 }
 
 test "it agrees with big integers on small wheels, where ties are common" (numbers: [u8; 5]) {
-  check<u8>([1, 2, 3, 5, 7, 12], numbers.map(number => number % 9))
+  check_closest_wheels<u8>([1, 2, 3, 5, 7, 12], numbers.map(number => number % 9))
 }
 
 test "it agrees with big integers at the ends of the ranges" {
-  check(model.edges_of_i8, model.edges_of_i8[..7])
-  check(model.edges_of_int, model.edges_of_int[4..])
-  check(model.edges_of_u64, model.edges_of_u64[5..])
-  check(model.edges_of_u64, model.edges_of_u64[..5] + [u64.max_value()])
+  check_closest_wheels(model.edges_of_i8, model.edges_of_i8[..7])
+  check_closest_wheels(model.edges_of_int, model.edges_of_int[4..])
+  check_closest_wheels(model.edges_of_u64, model.edges_of_u64[5..])
+  check_closest_wheels(model.edges_of_u64, model.edges_of_u64[..5] + [u64.max_value()])
 }
 
 test "it agrees with big integers for any numbers" (targets: [u64; 3], teeth: [u64; 4]) {
-  check(targets, teeth)
+  check_closest_wheels(targets, teeth)
 }

@@ -60,8 +60,8 @@ test "small fractions get what trying every allowed one finds" {
   }
 }
 
-fn check<T: Ranged>(numbers: [T]) {
-  limits = numbers.filter(number => integer(number).sign() > 0)
+fn check_closest_within<T: Ranged>(numbers: [T]) {
+  limits = model.positives(numbers)
   for target in model.fractions_of(numbers) {
     x = model.of(target)
     for max_top in limits {
@@ -75,12 +75,12 @@ fn check<T: Ranged>(numbers: [T]) {
 }
 
 test "it agrees with continued fractions at the ends of the ranges" {
-  check(model.edges_of_i8)
-  check(model.edges_of_int)
-  check(model.edges_of_u64)
+  check_closest_within(model.edges_of_i8)
+  check_closest_within(model.edges_of_int)
+  check_closest_within(model.edges_of_u64)
 }
 
 test "it agrees with continued fractions for any numbers" (a: [i16; 3], b: [u64; 3]) {
-  check(a)
-  check(b)
+  check_closest_within(a)
+  check_closest_within(b)
 }

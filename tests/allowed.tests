@@ -1,3 +1,6 @@
+// Tries the three ways of allowing fractions together, over each integer type. Each way also has a
+// file of its own: within.tests, measures.tests and wheels.tests.
+
 import fractions { Fraction, Wheels, Whole }
 
 fn check_each_way<T: Whole>(two: T, three: T, largest: T) {
