@@ -18,7 +18,8 @@ import ./core/printing
 import ./core/ratio { Positive, Ratio }
 import ./core/reading
 import ./core/rounding { rounded }
-import ./core/search { Limits }
+import ./core/limited { Limits }
+import ./core/simplest
 import ./core/wheels
 
 // Why a call has no answer.
@@ -283,7 +284,7 @@ pub fn Fraction.closest(self, max_denominator: T) -> Fraction<T> fails Problem {
   }
 
   target = @ratio()
-  narrow<T>(search.closest(target.numerator, target.denominator, positive(max_denominator)))
+  narrow<T>(limited.closest(target.numerator, target.denominator, positive(max_denominator)))
 }
 
 // Where an answer may be, on the number line: on either side of the target, no higher or no lower.
@@ -310,7 +311,7 @@ pub fn Fraction.closest_within(
 
   limits = Limits { top: positive(max_numerator), bottom: positive(max_denominator) }
   target = @ratio()
-  found = search.closest_within(target.numerator, target.denominator, limits, side)
+  found = limited.closest_within(target.numerator, target.denominator, limits, side)
   narrow<T>(found else fail :nothing_allowed)
 }
 
@@ -391,8 +392,8 @@ pub fn Fraction.simplest_between(self, other: Fraction<T>, ends: Ends = :exclude
   margin = if ends == :included { 1 } else { 0 }
 
   // The search's claims put the ends in order, and those above don't.
-  proof search.between_is_inside(low.exact(), high.exact(), margin)
-  narrow<T>(search.simplest(low.ratio(), high.ratio(), margin) else fail :overflow)
+  proof simplest.between_is_inside(low.exact(), high.exact(), margin)
+  narrow<T>(simplest.between(low.ratio(), high.ratio(), margin) else fail :overflow)
 }
 
 // Returns the float's exact value, so 0.1 gives 3602879701896397/36028797018963968. For 1/10, use

@@ -6,7 +6,7 @@ import ../fractions { Side }
 import ./allowed { Allowed, is_on }
 import ./exact { Exact }
 import ./ratio { Ratio, Wide }
-import ./search { Divisor }
+import ./limited { Divisor }
 
 // Picks between the nearest fraction that's at most n/d, and the nearest that's at least n/d.
 pub fn pick(below: Ratio?, above: Ratio?, n: Wide, d: Divisor, side: Side) -> Ratio? {

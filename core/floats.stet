@@ -5,7 +5,7 @@ part lemmas/floats
 import ./exact { Exact, lowest_terms }
 import ./factors { are_coprime, magnitude }
 import ./ratio { Ratio, Wide }
-import ./search { Divisor, Limits }
+import ./limited { Divisor, Limits }
 
 // What a finite float stands for, by IEEE 754. Its bits are a sign, 11 of exponent and 52 of
 // mantissa.
@@ -98,7 +98,7 @@ pub fn closest(x: F64, limit: Wide) -> Ratio? {
 
   match value_of(x) {
     :terms(numerator, denominator) => {
-      found = search.closest(numerator, denominator, limit)
+      found = limited.closest(numerator, denominator, limit)
       proof same_value_has_same_closest(
         found.exact(),
         Exact { numerator, denominator },
@@ -129,13 +129,13 @@ pub fn closest_within(x: F64, limits: Limits) -> Ratio {
 
   match value_of(x) {
     :terms(numerator, denominator) => {
-      found = search.closest_within(numerator, denominator, limits, :closest) else never
+      found = limited.closest_within(numerator, denominator, limits, :closest) else never
       proof same_value_has_same_best(limits, found.exact(), Exact { numerator, denominator }, value)
       found
     }
     :huge => {
       end = ratio.whole(if x < 0.0 { -limits.top } else { limits.top })
-      proof search.limit_is_best(limits, end.exact(), value)
+      proof limited.limit_is_best(limits, end.exact(), value)
       end
     }
     :tiny => {

@@ -1,29 +1,14 @@
-// Searches of the Stern-Brocot tree.
-//
-// A search keeps two fractions, one on each side of what it's looking for. Adding their numerators
-// and their denominators gives their mediant, which is the simplest fraction between them, and that
-// replaces one of the two. A whole run of steps on one side is made at once, so a search takes as
-// many turns as Euclid's algorithm would.
+// Searches the Stern-Brocot tree for the closest fraction whose terms are within limits.
 
-part lemmas/search
+part lemmas/limited
 
 import ../fractions { Side }
 import ./allowed { Allowed }
 import ./choice { is_right }
 import ./exact { Exact }
-import ./factors { are_coprime, magnitude }
+import ./factors { magnitude }
 import ./ratio { Positive, Ratio, Wide }
-
-type Terms { top: i128, bottom: i128 }
-
-fn Terms.toward(self, other: Terms, steps: i128) -> Terms {
-  spec next = moved(@exact(), other.exact(), steps)
-
-  proved require is_small(@exact()) and is_small(next)
-  claim result.exact() == next
-
-  Terms { top: @top + steps * other.top, bottom: @bottom + steps * other.bottom }
-}
+import ./tree { Terms, gap, made_of_neighbors, moved, neighbors_are_reduced }
 
 // The denominator of a number to approximate, which for a float is more than a Ratio holds.
 pub type Divisor = i128 where 0 < it <= 1 << 120
@@ -167,83 +152,4 @@ pub fn closest(n: Wide, d: Divisor, limit: Wide) -> Ratio {
   }
 
   Ratio(best.top, best.bottom)
-}
-
-// Returns the simplest fraction from low to high, or none if a Ratio can't hold it. The margin is
-// 1 to include the two ends, and 0 to leave them out.
-pub fn simplest(low: Ratio, high: Ratio, margin: Margin) -> Ratio? {
-  proved require gap(low.exact(), high.exact()) >= 1 - margin
-  claim if result is some(found) { is_inside(found.exact(), low.exact(), high.exact(), margin) }
-  claim every other: Exact {
-    if is_inside(other, low.exact(), high.exact(), margin) { beats(result, other) }
-  }
-
-  if low.numerator >= margin { return simplest_positive(low, high, margin) }
-  if high.numerator > -margin { return Ratio(0, 1) }
-  mirrored = simplest_positive(high.negated(), low.negated(), margin)
-  prove every other: Exact {
-    if is_inside(other, low.exact(), high.exact(), margin) { beats(mirrored, other.negated()) }
-  }
-
-  (try mirrored).negated()
-}
-
-pub type Margin = Int where 0 <= it <= 1
-
-fn simplest_positive(low: Ratio, high: Ratio, margin: Margin) -> Ratio? {
-  proved require gap(low.exact(), high.exact()) >= 1 - margin and low.numerator >= margin
-  claim if result is some(found) { is_inside(found.exact(), low.exact(), high.exact(), margin) }
-  claim every other: Exact {
-    if is_inside(other, low.exact(), high.exact(), margin) { beats(result, other) }
-  }
-
-  claim terminates
-
-  // The search starts from 0 and infinity, and keeps the gap from each side to each end.
-  var left = Terms { top: 0, bottom: 1 }, right = Terms { top: 1, bottom: 0 }
-  var left_to_low: i128 = low.numerator, low_to_right: i128 = low.denominator
-  var left_to_high: i128 = high.numerator, high_to_right: i128 = high.denominator
-  loop {
-    // The two are neighbors in the tree, with the whole range between them.
-    invariant enclose(left.exact(), right.exact(), low.exact(), high.exact(), margin)
-    invariant left_to_low == gap(left.exact(), low.exact())
-      and low_to_right == gap(low.exact(), right.exact())
-    invariant left_to_high == gap(left.exact(), high.exact())
-      and high_to_right == gap(high.exact(), right.exact())
-    decreases left_to_low + high_to_right
-
-    if low_to_right <= left_to_low - margin {
-      // The mediant is too low.
-      steps = (left_to_low - margin) / low_to_right
-      proof left_nears_low(left.exact(), right.exact(), low.exact(), high.exact(), margin, steps)
-      left = left.toward(right, steps)
-      left_to_low -= steps * low_to_right
-      left_to_high -= steps * high_to_right
-    } else if left_to_high <= high_to_right - margin {
-      // The mediant is too high.
-      steps = (high_to_right - margin) / left_to_high
-      proof right_nears_high(left.exact(), right.exact(), low.exact(), high.exact(), margin, steps)
-      right = right.toward(left, steps)
-      high_to_right -= steps * left_to_high
-      low_to_right -= steps * left_to_low
-    } else {
-      proof mediant_is_simplest(left.exact(), right.exact(), low.exact(), high.exact(), margin)
-      mediant = left.toward(right, 1)
-      return Ratio(try Wide.of(mediant.top), try Wide.of(mediant.bottom))
-    }
-  }
-}
-
-pub spec fn is_inside(x: Exact, low: Exact, high: Exact, margin: Int) -> Bool {
-  x.denominator > 0 and gap(low, x) >= 1 - margin and gap(x, high) >= 1 - margin
-}
-
-// What was found is as simple as the other fraction. If nothing was, the other is too large as
-// well.
-pub spec fn beats(found: Ratio?, other: Exact) -> Bool {
-  if found is some(simplest) {
-    simplest.exact().is_as_simple_as(other)
-  } else {
-    not ratio.is_wide(other)
-  }
 }

@@ -1,293 +1,0 @@
-// Why the searches find the best fraction, and why their numbers stay small.
-
-part of search
-
-spec fn Terms.exact(self) -> Exact { Exact { numerator: @top, denominator: @bottom } }
-
-// How far b is above a, times both denominators.
-spec fn gap(a: Exact, b: Exact) -> Int { b.numerator * a.denominator - a.numerator * b.denominator }
-
-spec fn moved(from: Exact, to: Exact, steps: Int) -> Exact {
-  Exact {
-    numerator: from.numerator + steps * to.numerator,
-    denominator: from.denominator + steps * to.denominator,
-  }
-}
-
-spec fn is_small(x: Exact) -> Bool {
-  magnitude(x.numerator) <= 1 << 65 and 0 <= x.denominator <= 1 << 65
-}
-
-// Two fractions whose gap is 1 are neighbors in the tree. Any fraction is made of those two,
-// weighted by its gaps from them.
-proof fn made_of_neighbors(left: Exact, right: Exact, x: Exact) {
-  require gap(left, right) == 1
-
-  claim x.numerator == gap(left, x) * right.numerator + gap(x, right) * left.numerator
-  claim x.denominator == gap(left, x) * right.denominator + gap(x, right) * left.denominator
-}
-
-proof fn neighbors_are_reduced(left: Exact, right: Exact) {
-  require gap(left, right) == 1
-
-  claim are_coprime(left.numerator, left.denominator)
-    and are_coprime(right.numerator, right.denominator)
-
-  factors.coprime_by_sum(left.numerator, left.denominator, -right.denominator, right.numerator)
-  factors.coprime_by_sum(right.numerator, right.denominator, left.denominator, -left.numerator)
-}
-
-spec fn is_within(n: Int, end: Int) -> Bool { min(end, 0) <= n <= max(end, 0) }
-
-spec fn Limits.admit(self, x: Exact) -> Bool {
-  0 < x.denominator <= @bottom and magnitude(x.numerator) <= @top
-}
-
-// What `neighbors` keeps true. The numerators have the sign of x's, and are no larger.
-spec fn surround(left: Exact, right: Exact, x: Exact) -> Bool {
-  gap(left, right) == 1
-    and gap(left, x) >= 0
-    and gap(x, right) > 0
-    and left.denominator > 0
-    and right.denominator > 0
-    and is_within(left.numerator, x.numerator)
-    and is_within(right.numerator, x.numerator)
-    and (gap(left, x) == 0 or is_within(left.numerator + right.numerator, x.numerator))
-}
-
-proof fn left_moves_in(left: Exact, right: Exact, x: Exact, steps: Int) {
-  spec next = moved(left, right, steps)
-
-  require surround(left, right, x), 1 <= steps <= gap(left, x) / gap(x, right)
-
-  claim surround(next, right, x) and left.denominator < next.denominator <= x.denominator
-  claim gap(next, x) == gap(left, x) - steps * gap(x, right) and gap(next, x) <= gap(left, x)
-
-  prove steps * gap(x, right) <= gap(left, x)
-  made_of_neighbors(next, right, x)
-}
-
-proof fn right_moves_in(left: Exact, right: Exact, x: Exact, steps: Int) {
-  spec next = moved(right, left, steps)
-
-  require surround(left, right, x), gap(left, x) > 0
-  require 1 <= steps <= (gap(x, right) - 1) / gap(left, x)
-
-  claim surround(left, next, x) and right.denominator < next.denominator <= x.denominator
-  claim gap(x, next) == gap(x, right) - steps * gap(left, x) and gap(x, next) <= gap(x, right)
-
-  prove steps * gap(left, x) <= gap(x, right) - 1  // It stops short of x.
-  made_of_neighbors(left, next, x)
-}
-
-// Anything between the two neighbors is over the limit, and anything else is further away than one
-// of them, or else has its value and a multiple of its terms.
-proof fn a_neighbor_is_as_good(left: Exact, right: Exact, x: Exact, limit: Int, other: Exact) {
-  require surround(left, right, x), 0 < other.denominator <= limit, x.denominator > 0
-  require gap(left, x) == 0 or left.denominator + right.denominator > limit
-
-  claim left.is_as_good_as(other, x) or right.is_as_good_as(other, x)
-
-  made_of_neighbors(left, right, other)
-  prove gap(other, x) * left.denominator
-    == gap(left, x) * other.denominator - gap(left, other) * x.denominator
-  prove gap(x, other) * right.denominator
-    == gap(x, right) * other.denominator - gap(other, right) * x.denominator
-  if gap(left, other) == 0 {
-    prove left.wins_tie(other)
-  } else if gap(left, x) > 0 and gap(other, right) == 0 {
-    prove right.wins_tie(other)  // The same, on the other side.
-  }
-}
-
-proof fn nothing_is_better(left: Exact, right: Exact, x: Exact, limit: Int, best: Exact) {
-  require surround(left, right, x), x.denominator > 0
-  require left.denominator <= limit, right.denominator <= limit
-  require gap(left, x) == 0 or left.denominator + right.denominator > limit
-  require best == left or best == right, best.is_as_good_as(left, x), best.is_as_good_as(right, x)
-
-  claim best.is_closest(x, limit)
-
-  prove every other: Exact {
-    if 0 < other.denominator <= limit { best.is_as_good_as(other, x) }
-  } by {
-    if 0 < other.denominator <= limit { a_neighbor_is_as_good(left, right, x, limit, other) }
-  }
-}
-
-// Whatever is strictly between two neighbors is made of at least one of each, so neither of its
-// terms is smaller than their mediant's.
-proof fn nothing_is_between(limits: Limits, left: Exact, right: Exact, other: Exact) {
-  require gap(left, right) == 1, left.denominator > 0, right.denominator > 0
-  require left.numerator >= 0 or right.numerator <= 0
-  require not limits.admit(moved(left, right, 1)), limits.admit(other)
-
-  claim gap(left, other) <= 0 or gap(other, right) <= 0
-
-  made_of_neighbors(left, right, other)
-}
-
-proof fn neighbors_are_best(limits: Limits, left: Exact, right: Exact, x: Exact) {
-  spec way = limits.allowed()
-
-  require surround(left, right, x), gap(left, x) > 0, x.denominator > 0
-  require way.has(left), way.has(right), not limits.admit(moved(left, right, 1))
-
-  claim way.is_best(left, :at_most, x) and way.is_best(right, :at_least, x)
-
-  prove every other: Exact {
-    if way.has(other) {
-      (gap(left, other) <= 0 and other.is_below(x))
-        or (gap(other, right) <= 0 and x.is_below(other))
-    }
-  } by {
-    nothing_is_between(limits, left, right, other)
-    exact.order_carries_over(other, left, x)
-    exact.order_carries_over(x, right, other)
-  }
-
-  allowed.nearest_is_best(way, left, :at_most, x)
-  allowed.nearest_is_best(way, right, :at_least, x)  // The same, on the other side.
-}
-
-// Beyond the largest numerator, the nearest is that numerator over 1, and nothing is further out.
-pub proof fn limit_is_best(limits: Limits, end: Exact, x: Exact) {
-  spec way = limits.allowed()
-  spec inward = if end.numerator > 0 { Side.at_most } else { :at_least }
-  spec outward = if end.numerator > 0 { Side.at_least } else { :at_most }
-
-  require end.is_in_lowest_terms(), end.denominator == 1, magnitude(end.numerator) == limits.top
-  require x.denominator > 0, not allowed.is_on(end, outward, x)
-
-  claim way.is_best(end, inward, x) and way.has_none_on(outward, x)
-  claim way.is_best(end, :closest, x)
-
-  prove every other: Exact {
-    if way.has(other) {
-      allowed.is_on(other, inward, end) and not allowed.is_on(other, outward, x)
-    }
-  }
-}
-
-// What `simplest_positive` keeps true. The two sides are just outside the range, and their terms
-// are no larger than those of its ends.
-spec fn enclose(left: Exact, right: Exact, low: Exact, high: Exact, margin: Int) -> Bool {
-  gap(left, right) == 1
-    and gap(low, high) >= 1 - margin
-    and 0 <= margin <= 1
-    and gap(left, low) >= margin
-    and gap(low, right) > 0
-    and gap(left, high) > 0
-    and gap(high, right) >= margin
-    and 0 <= left.numerator <= low.numerator
-    and 0 < left.denominator <= low.denominator
-    and 0 < right.numerator <= high.numerator
-    and 0 <= right.denominator <= high.denominator
-}
-
-proof fn left_nears_low(
-  left: Exact,
-  right: Exact,
-  low: Exact,
-  high: Exact,
-  margin: Int,
-  steps: Int,
-) {
-  spec next = moved(left, right, steps)
-
-  require enclose(left, right, low, high, margin), gap(low, right) <= gap(left, low) - margin
-  require steps == (gap(left, low) - margin) / gap(low, right)
-
-  claim enclose(next, right, low, high, margin)
-  claim gap(next, low) == gap(left, low) - steps * gap(low, right)
-    and gap(next, low) < gap(left, low)
-  claim gap(next, high) == gap(left, high) - steps * gap(high, right)
-    and gap(next, high) <= gap(left, high)
-
-  prove gap(next, high) == gap(left, high) - steps * gap(high, right)
-  product_is_positive(gap(next, high), gap(low, right), gap(next, low), gap(high, right), margin)
-  made_of_neighbors(next, right, low)
-}
-
-proof fn right_nears_high(
-  left: Exact,
-  right: Exact,
-  low: Exact,
-  high: Exact,
-  margin: Int,
-  steps: Int,
-) {
-  spec next = moved(right, left, steps)
-
-  require enclose(left, right, low, high, margin), gap(left, high) <= gap(high, right) - margin
-  require steps == (gap(high, right) - margin) / gap(left, high)
-
-  claim enclose(left, next, low, high, margin)
-  claim gap(high, next) == gap(high, right) - steps * gap(left, high)
-    and gap(high, next) < gap(high, right)
-  claim gap(low, next) == gap(low, right) - steps * gap(left, low)
-    and gap(low, next) <= gap(low, right)
-
-  prove gap(low, next) == gap(low, right) - steps * gap(left, low)
-  product_is_positive(gap(low, next), gap(left, high), gap(left, low), gap(high, next), margin)
-  made_of_neighbors(left, next, high)
-}
-
-proof fn product_is_positive(a: Int, b: Int, c: Int, d: Int, margin: Int) {
-  require 0 <= margin <= 1, b > 0, c >= margin, d >= margin, a * b - c * d >= 1 - margin
-
-  claim a > 0
-}
-
-// Whatever is in the range is strictly between the two sides, so it's made of at least one of each.
-proof fn mediant_is_simpler(
-  left: Exact,
-  right: Exact,
-  low: Exact,
-  high: Exact,
-  margin: Int,
-  other: Exact,
-) {
-  require enclose(left, right, low, high, margin),
-    high.denominator > 0,
-    is_inside(other, low, high, margin)
-
-  claim moved(left, right, 1).is_as_simple_as(other)
-
-  prove gap(left, other) * low.denominator
-    == gap(left, low) * other.denominator + gap(low, other) * left.denominator
-  prove gap(left, other) > 0
-  prove gap(other, right) * high.denominator
-    == gap(high, right) * other.denominator + gap(other, high) * right.denominator
-  prove gap(other, right) > 0
-
-  made_of_neighbors(left, right, other)
-}
-
-proof fn mediant_is_simplest(left: Exact, right: Exact, low: Exact, high: Exact, margin: Int) {
-  spec mediant = moved(left, right, 1)
-
-  require enclose(left, right, low, high, margin), high.denominator > 0
-  require gap(low, right) > gap(left, low) - margin, gap(left, high) > gap(high, right) - margin
-
-  claim is_inside(mediant, low, high, margin)
-    and are_coprime(mediant.numerator, mediant.denominator)
-  claim every other: Exact {
-    if is_inside(other, low, high, margin) { mediant.is_as_simple_as(other) }
-  } by {
-    if is_inside(other, low, high, margin) {
-      mediant_is_simpler(left, right, low, high, margin, other)
-    }
-  }
-
-  neighbors_are_reduced(left, mediant)
-}
-
-// With the ends in order, being between them is the same as being inside them.
-pub proof fn between_is_inside(low: Exact, high: Exact, margin: Int) {
-  require low.denominator > 0, high.denominator > 0, gap(low, high) >= 0, 0 <= margin <= 1
-
-  claim every x: Exact {
-    x.is_between(low, high, margin == 1) == is_inside(x, low, high, margin)
-  }
-}
