@@ -369,16 +369,15 @@ pub fn Fraction.simplest_between(self, other: Fraction<T>, ends: Ends = :exclude
     fails Problem {
   spec a = @exact()
   spec b = other.exact()
-  spec has_ends = ends == :included
 
-  claim if succeeds { result.exact().is_between(a, b, has_ends) }
+  claim if succeeds { result.exact().is_between(a, b, ends) }
   claim every x: Exact {
-    if x.is_between(a, b, has_ends) {
+    if x.is_between(a, b, ends) {
       if succeeds { result.exact().is_as_simple_as(x) } else { fails :overflow and not fits<T>(x) }
     }
   }
 
-  claim if has_ends {
+  claim if ends == :included {
     succeeds
   } else if a.has_value(b.numerator, b.denominator) {
     fails :nothing_between
@@ -389,11 +388,10 @@ pub fn Fraction.simplest_between(self, other: Fraction<T>, ends: Ends = :exclude
   order = @compare(other)
   if order == 0 and ends == :excluded { fail :nothing_between }
   (low, high) = if order <= 0 { (self, other) } else { (other, self) }
-  margin = if ends == :included { 1 } else { 0 }
 
   // The search's claims put the ends in order, and those above don't.
-  proof simplest.between_is_inside(low.exact(), high.exact(), margin)
-  narrow<T>(simplest.between(low.ratio(), high.ratio(), margin) else fail :overflow)
+  proof simplest.between_is_inside(low.exact(), high.exact(), ends)
+  narrow<T>(simplest.between(low.ratio(), high.ratio(), ends) else fail :overflow)
 }
 
 // Returns the float's exact value, so 0.1 gives 3602879701896397/36028797018963968. For 1/10, use

@@ -1,5 +1,6 @@
 // The fractions that claims are about, whose terms have no limit. None of this is compiled.
 
+import ../fractions { Ends }
 import ./factors { are_coprime, gcd, magnitude }
 
 pub spec data Exact { numerator: Int, denominator: Int }
@@ -39,9 +40,9 @@ pub spec fn Exact.is_closest(self, target: Exact, limit: Int) -> Bool {
   }
 }
 
-pub spec fn Exact.is_between(self, a: Exact, b: Exact, has_ends: Bool) -> Bool {
+pub spec fn Exact.is_between(self, a: Exact, b: Exact, ends: Ends) -> Bool {
   @denominator > 0
-    and if has_ends {
+    and if ends == :included {
       not (@is_below(a) and @is_below(b)) and not (a.is_below(self) and b.is_below(self))
     } else {
       (a.is_below(self) and @is_below(b)) or (b.is_below(self) and @is_below(a))
