@@ -24,6 +24,15 @@ pub fn Large.new(small: Ratio) -> Large {
   }
 }
 
+pub fn of(take numerator: Nat, take denominator: Nat) -> Large {
+  proved require denominator.value() > 0
+  claim result.exact() == Exact { numerator: numerator.value(), denominator: denominator.value() }
+
+  Large { numerator: numerator.to_integer(), denominator: denominator.to_integer() }
+}
+
+pub fn Large.is_zero(self) -> Bool { @numerator.is_zero() }
+
 pub fn Large.add(self, other: Large) -> Large {
   Large {
     numerator: @numerator.mul(other.denominator).add(other.numerator.mul(@denominator)),
@@ -38,6 +47,22 @@ pub fn Large.mul(self, other: Large) -> Large {
   }
 }
 
+// These three work in place, so that they don't copy a term.
+
+pub fn Large.negate(edit self) {
+  claim @exact() == (old self).exact().negated()
+
+  if not @numerator.is_zero() { @numerator.negative = not @numerator.negative }
+}
+
+pub fn Large.multiply_by(edit self, factor: Integer) { @numerator = @numerator.mul(factor) }
+
+pub fn Large.divide_by(edit self, divisor: Integer) {
+  proved require divisor.value() > 0
+
+  @denominator = @denominator.mul(divisor)
+}
+
 pub fn Large.reduced(self) -> Ratio? {
   claim ratio.is_answer(result, @exact().reduced())
 
@@ -48,7 +73,7 @@ pub fn Large.reduced(self) -> Ratio? {
 
 // Euclid's algorithm, which rebuilds the fraction in lowest terms from its quotients. The terms
 // only grow, so it can stop when one doesn't fit, which is within a hundred divisions at any size.
-pub fn reduce(numerator: Nat, denominator: Nat) -> Ratio? {
+fn reduce(numerator: Nat, denominator: Nat) -> Ratio? {
   spec x = Exact { numerator: numerator.value(), denominator: denominator.value() }
 
   proved require x.denominator > 0

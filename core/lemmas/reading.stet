@@ -2,10 +2,6 @@
 
 part of reading
 
-spec fn Written.exact(self) -> Exact {
-  Exact { numerator: @top.value(), denominator: @bottom.value() }
-}
-
 spec fn stands_for(found: Exact, x: Exact) -> Bool {
   found.denominator > 0 and found.reduced() == x.reduced()
 }
