@@ -28,9 +28,8 @@ pub fn between(low: Ratio, high: Ratio, ends: Ends) -> Ratio? {
 
 // The least gap that puts a fraction outside the range. An end that's excluded is outside already,
 // so a side of the search may land on it, but has to stop short of one that's included.
-table clearance(ends: Ends) -> Int {
-  :excluded => 0
-  :included => 1
+fn clearance(ends: Ends) -> i128 {
+  if ends == :included { 1 } else { 0 }
 }
 
 fn between_positive(low: Ratio, high: Ratio, ends: Ends) -> Ratio? {
