@@ -283,8 +283,11 @@ pub fn Fraction.closest(self, max_denominator: T) -> Fraction<T> fails Problem {
     fails :not_positive
   }
 
+  limits = Limits { top: none, bottom: positive(max_denominator) }
   target = @ratio()
-  narrow<T>(limited.closest(target.numerator, target.denominator, positive(max_denominator)))
+  found = limited.closest(target.numerator, target.denominator, limits, :closest) else never
+  proof allowed.best_is_closest(found.exact(), @exact(), limits.bottom)
+  narrow<T>(found)
 }
 
 // Where an answer may be, on the number line: on either side of the target, no higher or no lower.
@@ -311,7 +314,7 @@ pub fn Fraction.closest_within(
 
   limits = Limits { top: positive(max_numerator), bottom: positive(max_denominator) }
   target = @ratio()
-  found = limited.closest_within(target.numerator, target.denominator, limits, side)
+  found = limited.closest(target.numerator, target.denominator, limits, side)
   narrow<T>(found else fail :nothing_allowed)
 }
 
@@ -430,9 +433,17 @@ pub fn Fraction.closest_to_float(x: F64, max_denominator: T) -> Fraction<T> fail
     }
   }
 
-  limit = positive(max_denominator)
+  limits = Limits { top: none, bottom: positive(max_denominator) }
   if not x.is_finite() { fail :not_finite }
-  narrow<T>(floats.closest(x, limit) else fail :overflow)
+  found = floats.closest(x, limits) else fail :overflow
+
+  // Since only one fraction is the closest, no answer fits unless the one that's found does.
+  proof {
+    allowed.best_is_closest(found.exact(), value, largest)
+    exact.only_one_is_closest(found.exact(), value, largest)
+  }
+
+  narrow<T>(found)
 }
 
 // Returns the closest fraction to the float's exact value, as `closest_within` does. It takes no
@@ -457,7 +468,7 @@ pub fn Fraction.closest_to_float_within(x: F64, max_numerator: T, max_denominato
 
   limits = Limits { top: positive(max_numerator), bottom: positive(max_denominator) }
   if not x.is_finite() { fail :not_finite }
-  narrow<T>(floats.closest_within(x, limits))
+  narrow<T>(floats.closest(x, limits) else never)
 }
 
 // Returns the nearest float, with a tie going to the even one.

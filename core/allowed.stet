@@ -7,13 +7,15 @@ import ./factors { magnitude }
 
 // The ways to say which fractions are allowed.
 pub spec type Allowed =
-  | terms(Int, Int)  // The largest numerator and the largest denominator.
+  | denominator(Int)  // The largest denominator.
+  | terms(Int, Int)   // The largest numerator and the largest denominator.
   | measures([Int])
   | wheels([Int])
 
 // A fraction is a multiple of 1/measure when its lowest denominator divides the measure.
 pub spec fn Allowed.has(self, x: Exact) -> Bool {
   x.is_in_lowest_terms() and match self {
+    :denominator(bottom) => x.denominator <= bottom
     :terms(top, bottom) => magnitude(x.numerator) <= top and x.denominator <= bottom
     :measures(measures) => any measure in measures { measure % x.denominator == 0 }
     :wheels(teeth) => any i in 0..teeth.size {
@@ -113,4 +115,39 @@ pub proof fn better_is_best(allowed: Allowed, low: Exact, high: Exact, best: Exa
   require best.is_as_good_as(low, target), best.is_as_good_as(high, target)
 
   claim allowed.is_best(best, :closest, target)
+}
+
+// `is_best` only has rivals in lowest terms, and `is_closest` has them in any. But reducing a rival
+// keeps its distance, and can only help it in a tie.
+pub proof fn best_is_closest(best: Exact, target: Exact, limit: Int) {
+  require target.denominator > 0, Allowed.denominator(limit).is_best(best, :closest, target)
+
+  claim best.is_closest(target, limit)
+
+  prove every other: Exact {
+    if 0 < other.denominator <= limit { best.is_as_good_as(other, target) }
+  } by {
+    lowest = other.reduced()
+    exact.lowest_terms_are_right(other.numerator, other.denominator)
+    factors.equal_terms_are_multiples(
+      lowest.numerator, lowest.denominator, other.numerator, other.denominator,
+    )
+    prove Allowed.denominator(limit).has_on(lowest, :closest, target)
+    larger_terms_do_no_better(best, lowest, other.denominator / lowest.denominator, target)
+  }
+}
+
+proof fn larger_terms_do_no_better(best: Exact, rival: Exact, factor: Int, target: Exact) {
+  spec larger = Exact {
+    numerator: factor * rival.numerator,
+    denominator: factor * rival.denominator,
+  }
+
+  require rival.denominator > 0, factor > 0, best.is_as_good_as(rival, target)
+
+  claim best.is_as_good_as(larger, target)
+
+  prove magnitude(larger.numerator * target.denominator - target.numerator * larger.denominator)
+    == factor
+      * magnitude(rival.numerator * target.denominator - target.numerator * rival.denominator)
 }

@@ -5,12 +5,11 @@ import big { Integer }
 import ../fractions { Side }
 import ./allowed { Allowed, is_on }
 import ./exact { Exact }
-import ./ratio { Ratio, Wide }
-import ./limited { Divisor }
+import ./ratio { Ratio }
 
-// Picks between the nearest fraction that's at most n/d, and the nearest that's at least n/d.
-pub fn pick(below: Ratio?, above: Ratio?, n: Wide, d: Divisor, side: Side) -> Ratio? {
-  spec x = Exact { numerator: n, denominator: d }
+// Picks between the nearest fraction that's at most the target, and the nearest that's at least it.
+pub fn pick(below: Ratio?, above: Ratio?, target: Ratio, side: Side) -> Ratio? {
+  spec x = target.exact()
 
   claim every way: Allowed {
     if is_right(below, way, :at_most, x) and is_right(above, way, :at_least, x) {
@@ -28,33 +27,43 @@ pub fn pick(below: Ratio?, above: Ratio?, n: Wide, d: Divisor, side: Side) -> Ra
     :closest => {
       low = below else return above
       high = above else return below
-      if is_low_better(low, high, n, d) { low } else { high }
+      better(low, high, compare_distances(low, high, target))
     }
   }
 }
 
-fn is_low_better(low: Ratio, high: Ratio, n: Wide, d: Divisor) -> Bool {
-  spec x = Exact { numerator: n, denominator: d }
-
-  claim if is_on(low.exact(), :at_most, x) and is_on(high.exact(), :at_least, x) {
-    if result {
-      low.exact().is_as_good_as(high.exact(), x)
-    } else {
-      high.exact().is_as_good_as(low.exact(), x)
-    }
+// Returns the closer of two fractions. The order is negative if that's the low one, positive if
+// it's the high one, and 0 for a tie, which goes to the smaller denominator and then toward 0.
+pub inline fn better(low: Ratio, high: Ratio, order: i128) -> Ratio {
+  is_low_better = if order != 0 {
+    order < 0
+  } else if low.denominator != high.denominator {
+    low.denominator < high.denominator
+  } else {
+    low.numerator.abs() <= high.numerator.abs()
   }
 
-  // This compares low + high with twice n/d, all over the product of the three denominators.
+  if is_low_better { low } else { high }
+}
+
+// Compares how far low is below the target with how far high is above it.
+fn compare_distances(low: Ratio, high: Ratio, target: Ratio) -> Int {
+  spec x = target.exact()
+
+  claim if is_on(low.exact(), :at_most, x) and is_on(high.exact(), :at_least, x) {
+    low.exact().is_closer(high.exact(), x) == (result < 0)
+      and high.exact().is_closer(low.exact(), x) == (result > 0)
+  }
+
+  // This compares twice n/d with low + high, all over the product of the three denominators.
+  (n, d) = (target.numerator, target.denominator)
   ends =
     product(low.numerator, high.denominator, d).add(product(high.numerator, low.denominator, d))
   twice = product(2 * n, low.denominator, high.denominator)
 
   // The lower is the closer just when n/d is below their midpoint.
   proof midpoint_decides(low.exact(), high.exact(), x, ends.value(), twice.value())
-  order = ends.compare(twice)
-  if order != 0 { return order > 0 }
-  if low.denominator != high.denominator { return low.denominator < high.denominator }
-  low.numerator.abs() <= high.numerator.abs()
+  twice.compare(ends)
 }
 
 fn product(a: i128, b: i128, c: i128) -> Integer {

@@ -85,60 +85,36 @@ pub fn exactly(x: F64) -> Ratio? {
   ratio.reduce(numerator, try Wide.of(denominator))
 }
 
-// Returns the closest fraction to a finite float's exact value, if a Ratio can hold it.
-pub fn closest(x: F64, limit: Wide) -> Ratio? {
+// Returns the closest fraction to a finite float's exact value that's within the limits. It's none
+// if a Ratio can't hold that, which a limit on the numerator rules out. It's inline for the same
+// reason as `limited.closest`.
+pub inline fn closest(x: F64, limits: Limits) -> Ratio? {
   spec value = exact_value(x)
 
-  require limit > 0
   proved require x.is_finite()
-  claim if result is some(found) { found.exact().is_closest(value, limit) }
-  claim every best: Exact {
-    if best.is_closest(value, limit) { ratio.is_answer(result, best) }
+  claim if result is some(found) {
+    limits.allowed().is_best(found.exact(), :closest, value)
+  } else {
+    limits.top is none and every best: Exact {
+      if best.is_closest(value, limits.bottom) { not ratio.is_wide(best) }
+    }
   }
 
   match value_of(x) {
     :terms(numerator, denominator) => {
-      found = limited.closest(numerator, denominator, limit)
-      proof same_value_has_same_closest(
-        found.exact(),
-        Exact { numerator, denominator },
-        value,
-        limit,
-      )
-
-      // Since only one fraction is the closest, the one that's found is the only answer.
-      proof exact.only_one_is_closest(found.exact(), value, limit)
-      found
-    }
-    :huge => none  // 2^64 is closer than any fraction whose numerator is smaller.
-    :tiny => {
-      // The next closest, 1/limit, is more than 2^-64 from 0.
-      proof zero_is_closest(value, limit)
-      ratio.reduce(0, 1)
-    }
-  }
-}
-
-// Returns the closest fraction to a finite float's exact value whose terms are both within the
-// limits.
-pub fn closest_within(x: F64, limits: Limits) -> Ratio {
-  spec value = exact_value(x)
-
-  proved require x.is_finite()
-  claim limits.allowed().is_best(result.exact(), :closest, value)
-
-  match value_of(x) {
-    :terms(numerator, denominator) => {
-      found = limited.closest_within(numerator, denominator, limits, :closest) else never
+      found = limited.closest(numerator, denominator, limits, :closest) else never
       proof same_value_has_same_best(limits, found.exact(), Exact { numerator, denominator }, value)
       found
     }
     :huge => {
-      end = ratio.whole(if x < 0.0 { -limits.top } else { limits.top })
+      // With no limit, 2^64 is closer than any fraction whose numerator is smaller.
+      top = try limits.top
+      end = ratio.whole(if x < 0.0 { -top } else { top })
       proof limited.limit_is_best(limits, end.exact(), value)
       end
     }
     :tiny => {
+      // The next closest, 1 over the largest denominator, is more than 2^-64 from 0.
       proof zero_is_best(limits, value)
       ratio.whole(0)
     }

@@ -30,7 +30,7 @@ pub fn closest(target: Ratio, measures: [Positive], side: Side) -> Ratio? {
   proof part_is_left(target.exact(), whole, part.exact())
   below = nearest(part, measures, :at_most)
   above = nearest(part, measures, :at_least)
-  chosen = choice.pick(below, above, part.numerator, part.denominator, side) else never
+  chosen = choice.pick(below, above, part, side) else never
   proof whole_goes_back(measures, chosen.exact(), side, part.exact(), whole)
   ratio.whole(whole).add(chosen)
 }

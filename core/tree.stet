@@ -34,7 +34,7 @@ pub spec fn moved(from: Exact, to: Exact, steps: Int) -> Exact {
 }
 
 pub spec fn is_small(x: Exact) -> Bool {
-  magnitude(x.numerator) <= 1 << 65 and 0 <= x.denominator <= 1 << 65
+  magnitude(x.numerator) <= 1 << 65 and 0 <= x.denominator <= 1 << 120
 }
 
 // Two fractions whose gap is 1 are neighbors in the tree. Any fraction is made of those two,

@@ -17,7 +17,7 @@ pub fn closest(target: Ratio, teeth: [Positive], side: Side) -> Pair? {
 
   below = nearest(target, teeth, :at_most)
   above = nearest(target, teeth, :at_least)
-  chosen = choice.pick(reduced(below), reduced(above), target.numerator, target.denominator, side)
+  chosen = choice.pick(reduced(below), reduced(above), target, side)
   prove choice.is_right(chosen, Allowed.wheels(teeth), side, target.exact())
   if chosen == reduced(below) { below } else { above }
 }

@@ -73,15 +73,6 @@ proof fn lowest_terms_of_value(value: Value, x: Exact) {
   }
 }
 
-proof fn zero_is_closest(x: Exact, limit: Int) {
-  require Value.tiny.describes(x), 0 < limit <= ratio.widest
-
-  claim lowest_terms(0, 1).is_closest(x, limit)
-
-  zero = Exact { numerator: 0, denominator: 1 }
-  exact.found_lowest_terms(zero, 0, 1)
-}
-
 proof fn zero_is_best(limits: Limits, x: Exact) {
   spec zero = Exact { numerator: 0, denominator: 1 }
 
@@ -89,7 +80,7 @@ proof fn zero_is_best(limits: Limits, x: Exact) {
 
   claim limits.allowed().is_best(zero, :closest, x)
 
-  zero_is_closest(x, limits.bottom)
+  factors.coprime_by_sum(0, 1, 0, 1)
 }
 
 proof fn same_value_has_same_best(limits: Limits, found: Exact, x: Exact, same: Exact) {
@@ -102,19 +93,6 @@ proof fn same_value_has_same_best(limits: Limits, found: Exact, x: Exact, same: 
     if limits.allowed().has(other) { found.is_as_good_as(other, same) }
   } by {
     same_value_has_same_closer(found, other, x, same)
-  }
-}
-
-proof fn same_value_has_same_closest(found: Exact, x: Exact, same: Exact, limit: Int) {
-  require x.denominator > 0, same.denominator > 0, same.has_value(x.numerator, x.denominator)
-  require found.is_closest(x, limit)
-
-  claim found.is_closest(same, limit)
-
-  prove every other: Exact {
-    if 0 < other.denominator <= limit { found.is_as_good_as(other, same) }
-  } by {
-    if 0 < other.denominator <= limit { same_value_has_same_closer(found, other, x, same) }
   }
 }
 

@@ -5,7 +5,7 @@ part of limited
 spec fn is_within(n: Int, end: Int) -> Bool { min(end, 0) <= n <= max(end, 0) }
 
 spec fn Limits.admit(self, x: Exact) -> Bool {
-  0 < x.denominator <= @bottom and magnitude(x.numerator) <= @top
+  0 < x.denominator <= @bottom and if @top is some(top) { magnitude(x.numerator) <= top }
 }
 
 // What `neighbors` keeps true. The numerators have the sign of x's, and are no larger.
@@ -43,41 +43,6 @@ proof fn right_moves_in(left: Exact, right: Exact, x: Exact, steps: Int) {
 
   prove steps * gap(left, x) <= gap(x, right) - 1  // It stops short of x.
   made_of_neighbors(left, next, x)
-}
-
-// Anything between the two neighbors is over the limit, and anything else is further away than one
-// of them, or else has its value and a multiple of its terms.
-proof fn a_neighbor_is_as_good(left: Exact, right: Exact, x: Exact, limit: Int, other: Exact) {
-  require surround(left, right, x), 0 < other.denominator <= limit, x.denominator > 0
-  require gap(left, x) == 0 or left.denominator + right.denominator > limit
-
-  claim left.is_as_good_as(other, x) or right.is_as_good_as(other, x)
-
-  made_of_neighbors(left, right, other)
-  prove gap(other, x) * left.denominator
-    == gap(left, x) * other.denominator - gap(left, other) * x.denominator
-  prove gap(x, other) * right.denominator
-    == gap(x, right) * other.denominator - gap(other, right) * x.denominator
-  if gap(left, other) == 0 {
-    prove left.wins_tie(other)
-  } else if gap(left, x) > 0 and gap(other, right) == 0 {
-    prove right.wins_tie(other)  // The same, on the other side.
-  }
-}
-
-proof fn nothing_is_better(left: Exact, right: Exact, x: Exact, limit: Int, best: Exact) {
-  require surround(left, right, x), x.denominator > 0
-  require left.denominator <= limit, right.denominator <= limit
-  require gap(left, x) == 0 or left.denominator + right.denominator > limit
-  require best == left or best == right, best.is_as_good_as(left, x), best.is_as_good_as(right, x)
-
-  claim best.is_closest(x, limit)
-
-  prove every other: Exact {
-    if 0 < other.denominator <= limit { best.is_as_good_as(other, x) }
-  } by {
-    if 0 < other.denominator <= limit { a_neighbor_is_as_good(left, right, x, limit, other) }
-  }
 }
 
 // Whatever is strictly between two neighbors is made of at least one of each, so neither of its
@@ -121,7 +86,8 @@ pub proof fn limit_is_best(limits: Limits, end: Exact, x: Exact) {
   spec inward = if end.numerator > 0 { Side.at_most } else { :at_least }
   spec outward = if end.numerator > 0 { Side.at_least } else { :at_most }
 
-  require end.is_in_lowest_terms(), end.denominator == 1, magnitude(end.numerator) == limits.top
+  require end.is_in_lowest_terms(), end.denominator == 1
+  require limits.top is some(top) and magnitude(end.numerator) == top
   require x.denominator > 0, not allowed.is_on(end, outward, x)
 
   claim way.is_best(end, inward, x) and way.has_none_on(outward, x)
