@@ -5,13 +5,13 @@ part lemmas/cycles, lemmas/printing
 import ./exact { Exact }
 import ./factors { magnitude }
 import ./notation { are_digits, is_decimal_of, needs_places, place_count, spells }
-import ./ratio { Ratio, Wide }
+import ./ratio { Positive, Ratio, Wide }
 import ./rounding { rounded }
 
 type Digit = u8 where it <= 9
 
 // Gives the digits after the point, one at a time.
-type LongDivision { remainder: Wide, divisor: Wide } where 0 <= remainder < divisor
+type LongDivision { remainder: Wide, divisor: Positive } where 0 <= remainder < divisor
 
 fn LongDivision.new(x: Ratio) -> LongDivision {
   LongDivision { remainder: x.numerator.abs() % x.denominator, divisor: x.denominator }
@@ -83,9 +83,7 @@ pub fn repeating(x: Ratio, max_places: Size) -> Text? {
 }
 
 // Each place before the cycle takes a 2, a 5 or both out of the denominator.
-fn places_before_cycle(denominator: Wide) -> Int {
-  require denominator > 0
-
+fn places_before_cycle(denominator: Positive) -> Int {
   claim result == leading_places(denominator)
 
   var rest = denominator, fives = 0

@@ -11,11 +11,10 @@ pub const widest = 0xffff_ffff_ffff_ffff
 // Holds any integer of up to 64 bits, and its negative.
 pub type Wide = i128 where -widest <= it <= widest
 
-// A limit, a measure or a count of teeth.
+// A denominator, a limit, a measure or a count of teeth.
 pub type Positive = i128 where 0 < it <= widest
 
-pub type Ratio { pub readonly numerator: Wide, pub readonly denominator: Wide }
-  where denominator > 0
+pub type Ratio { pub readonly numerator: Wide, pub readonly denominator: Positive }
   claim are_coprime(@numerator, @denominator)
 
 pub spec fn Ratio.exact(self) -> Exact {
@@ -23,8 +22,7 @@ pub spec fn Ratio.exact(self) -> Exact {
 }
 
 // For terms that are known to have no common factor.
-pub fn Ratio.new(numerator: Wide, denominator: Wide) -> Ratio {
-  require denominator > 0
+pub fn Ratio.new(numerator: Wide, denominator: Positive) -> Ratio {
   proved require are_coprime(numerator, denominator)
   claim result.numerator == numerator and result.denominator == denominator
 

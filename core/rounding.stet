@@ -3,7 +3,7 @@
 import u128 { U128 }
 import ./exact { lowest_terms }
 import ./factors { magnitude }
-import ./ratio { Ratio, Wide }
+import ./ratio { Positive, Ratio, Wide }
 
 // What each rule means: the whole number that it makes of n/d, where d is positive.
 pub spec fn rounded(n: Int, d: Int, rule: Round) -> Int {
@@ -78,7 +78,7 @@ pub fn goes_away(
   is_negative: Bool,
   is_odd: Bool,
   left_over: Wide,
-  divisor: Wide,
+  divisor: Positive,
 ) -> Bool {
   if left_over == 0 { return false }
   match rule {
@@ -93,9 +93,7 @@ pub fn goes_away(
 }
 
 // Rounds x to a multiple of 1/parts.
-pub fn round_to(x: Ratio, parts: Wide, rule: Round) -> Ratio? {
-  require parts > 0
-
+pub fn round_to(x: Ratio, parts: Positive, rule: Round) -> Ratio? {
   claim ratio.is_answer(
     result,
     lowest_terms(rounded(x.numerator * parts, x.denominator, rule), parts),
