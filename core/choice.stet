@@ -12,8 +12,8 @@ pub fn pick(below: Ratio?, above: Ratio?, target: Ratio, side: Side) -> Ratio? {
   spec x = target.exact()
 
   claim every way: Allowed {
-    if is_right(below, way, :at_most, x) and is_right(above, way, :at_least, x) {
-      is_right(result, way, side, x)
+    if is_best_ratio(below, way, :at_most, x) and is_best_ratio(above, way, :at_least, x) {
+      is_best_ratio(result, way, side, x)
     }
   } by {
     if below is some(low) and above is some(high) and result is some(best) and side == :closest {
@@ -57,23 +57,23 @@ fn compare_distances(low: Ratio, high: Ratio, target: Ratio) -> Int {
 
   // This compares twice n/d with low + high, all over the product of the three denominators.
   (n, d) = (target.numerator, target.denominator)
-  ends =
-    product(low.numerator, high.denominator, d).add(product(high.numerator, low.denominator, d))
-  twice = product(2 * n, low.denominator, high.denominator)
+  sum = big_product(low.numerator, high.denominator, d)
+    .add(big_product(high.numerator, low.denominator, d))
+  twice = big_product(2 * n, low.denominator, high.denominator)
 
   // The lower is the closer just when n/d is below their midpoint.
-  proof midpoint_decides(low.exact(), high.exact(), x, ends.value(), twice.value())
-  twice.compare(ends)
+  proof midpoint_decides(low.exact(), high.exact(), x, sum.value(), twice.value())
+  twice.compare(sum)
 }
 
-fn product(a: i128, b: i128, c: i128) -> Integer {
+fn big_product(a: i128, b: i128, c: i128) -> Integer {
   claim result.value() == a * b * c
 
   Integer.from_i128(a).mul(Integer.from_i128(b)).mul(Integer.from_i128(c))
 }
 
 // What was found is the best on that side. If nothing was, nothing there is allowed.
-pub spec fn is_right(found: Ratio?, way: Allowed, side: Side, target: Exact) -> Bool {
+pub spec fn is_best_ratio(found: Ratio?, way: Allowed, side: Side, target: Exact) -> Bool {
   if found is some(x) {
     way.is_best(x.exact(), side, target)
   } else {
@@ -81,13 +81,13 @@ pub spec fn is_right(found: Ratio?, way: Allowed, side: Side, target: Exact) -> 
   }
 }
 
-proof fn midpoint_decides(low: Exact, high: Exact, x: Exact, ends: Int, twice: Int) {
-  require ends
+proof fn midpoint_decides(low: Exact, high: Exact, x: Exact, sum: Int, twice: Int) {
+  require sum
     == low.numerator * high.denominator * x.denominator
       + high.numerator * low.denominator * x.denominator
   require twice == 2 * x.numerator * low.denominator * high.denominator
 
   claim if is_on(low, :at_most, x) and is_on(high, :at_least, x) {
-    low.is_closer(high, x) == (ends > twice) and high.is_closer(low, x) == (ends < twice)
+    low.is_closer(high, x) == (sum > twice) and high.is_closer(low, x) == (sum < twice)
   }
 }

@@ -4,7 +4,7 @@ part lemmas/limited
 
 import ../fractions { Side }
 import ./allowed { Allowed }
-import ./choice { is_right }
+import ./choice { is_best_ratio }
 import ./exact { Exact }
 import ./factors { magnitude }
 import ./ratio { Positive, Ratio, Wide }
@@ -100,7 +100,7 @@ inline fn neighbors(n: Wide, d: Divisor, whole: Wide, limits: Limits) -> Neighbo
 pub inline fn closest(n: Wide, d: Divisor, limits: Limits, side: Side) -> Ratio? {
   spec x = Exact { numerator: n, denominator: d }
 
-  claim is_right(result, limits.allowed(), side, x)
+  claim is_best_ratio(result, limits.allowed(), side, x)
   claim if result is some(found) { min(n, 0) <= found.numerator <= max(n, 0) }
 
   whole = n.floor_div(d)

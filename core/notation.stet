@@ -52,10 +52,10 @@ pub spec fn scientific(text: [u8]) -> Exact? {
 
   (mantissa, exponent) = if text.has('E') { text.cut('E') } else { text.cut('e') }
   x = try pointed(mantissa)
-  if exponent is some(power) { shifted(x, power) } else { x }
+  if exponent is some(power) { with_exponent(x, power) } else { x }
 }
 
-pub spec fn shifted(x: Exact, exponent: [u8]) -> Exact? {
+pub spec fn with_exponent(x: Exact, exponent: [u8]) -> Exact? {
   (is_negative, digits) = split_sign(exponent)
   scale = pow10(try number(digits))
   if is_negative {

@@ -132,8 +132,8 @@ pub fn Ratio.mul(self, other: Ratio) -> Ratio? {
   proof product_is_reduced(@numerator, @denominator, other.numerator, other.denominator)
   first = gcd(@numerator, other.denominator)
   second = gcd(other.numerator, @denominator)
-  numerator = try product(@numerator / first, other.numerator / second)
-  denominator = try product(@denominator / second, other.denominator / first)
+  numerator = try wide_product(@numerator / first, other.numerator / second)
+  denominator = try wide_product(@denominator / second, other.denominator / first)
   Ratio(numerator, denominator)
 }
 
@@ -160,11 +160,11 @@ pub fn Ratio.add(self, other: Ratio) -> Ratio? {
 
   common = gcd(shared, total % shared)
   numerator = try Wide.of(total / common)
-  denominator = try product(mine, other.denominator / common)
+  denominator = try wide_product(mine, other.denominator / common)
   Ratio(numerator, denominator)
 }
 
-fn product(a: i128, b: i128) -> Wide? {
+fn wide_product(a: i128, b: i128) -> Wide? {
   claim if -widest <= a * b <= widest { result is some(n) and n == a * b } else { result is none }
 
   Wide.of(try a.checked_mul(b))

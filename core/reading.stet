@@ -131,7 +131,7 @@ fn shift_point(edit written: Large, exponent: Str, digit_count: Size) fails Prob
   spec start = (old written).exact()
 
   proved require has_few_digits(start, digit_count) and digit_count <= 1 << 48
-  claim if notation.shifted(start, exponent) is some(x) {
+  claim if notation.with_exponent(start, exponent) is some(x) {
     x.denominator > 0
       and if succeeds {
         stands_for(written.exact(), x)

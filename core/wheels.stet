@@ -13,12 +13,12 @@ pub data Pair { top: Positive, bottom: Positive }
 
 // Returns the smallest pair whose ratio is the closest on that side, if there is one.
 pub fn closest(target: Ratio, teeth: [Positive], side: Side) -> Pair? {
-  claim is_right(result, teeth, side, target.exact())
+  claim is_best_pair(result, teeth, side, target.exact())
 
   below = nearest(target, teeth, :at_most)
   above = nearest(target, teeth, :at_least)
   chosen = choice.pick(reduced(below), reduced(above), target, side)
-  prove choice.is_right(chosen, Allowed.wheels(teeth), side, target.exact())
+  prove choice.is_best_ratio(chosen, Allowed.wheels(teeth), side, target.exact())
   if chosen == reduced(below) { below } else { above }
 }
 
@@ -27,7 +27,7 @@ fn nearest(target: Ratio, teeth: [Positive], side: Side) -> Pair? {
   spec x = target.exact()
 
   proved require side != :closest
-  claim is_right(result, teeth, side, x)
+  claim is_best_pair(result, teeth, side, x)
 
   outward = if side == :at_most { -1 } else { 1 }
   var best: Pair? = none
@@ -59,14 +59,14 @@ fn nearest(target: Ratio, teeth: [Positive], side: Side) -> Pair? {
     }
   }
 
-  proof covering_all_is_right(best, teeth, side, x)
+  proof covering_all_is_best(best, teeth, side, x)
   best
 }
 
 fn reduced(pair: Pair?) -> Ratio? { pair.map(found => ratio.reduce(found.top, found.bottom)) }
 
 // What was found is the smallest pair with the best ratio. If nothing was, nothing is allowed.
-pub spec fn is_right(found: Pair?, teeth: [Positive], side: Side, target: Exact) -> Bool {
+pub spec fn is_best_pair(found: Pair?, teeth: [Positive], side: Side, target: Exact) -> Bool {
   if found is some(pair) {
     Allowed.wheels(teeth).is_best(lowest_terms(pair.top, pair.bottom), side, target)
       and is_smallest_pair(teeth, pair.top, pair.bottom)

@@ -59,7 +59,7 @@ proof fn nearest_multiple_is_best(measures: [Positive], best: Exact, side: Side,
   allowed.nearest_is_best(way, best, side, x)
 }
 
-spec fn shifted(x: Exact, whole: Int) -> Exact {
+spec fn plus_whole(x: Exact, whole: Int) -> Exact {
   Exact { numerator: x.numerator + whole * x.denominator, denominator: x.denominator }
 }
 
@@ -67,7 +67,7 @@ proof fn part_is_left(x: Exact, whole: Int, part: Exact) {
   require x.is_in_lowest_terms(), whole == x.numerator / x.denominator
   require part == lowest_terms(x.numerator % x.denominator, x.denominator)
 
-  claim x == shifted(part, whole) and magnitude(part.numerator) < part.denominator
+  claim x == plus_whole(part, whole) and magnitude(part.numerator) < part.denominator
   claim (whole >= 0 and part.numerator >= 0) or (whole <= 0 and part.numerator <= 0)
 }
 
@@ -76,7 +76,7 @@ proof fn shift_keeps_side(measures: [Positive], a: Exact, side: Side, x: Exact, 
 
   require way.has_on(a, side, x)
 
-  claim way.has_on(shifted(a, whole), side, shifted(x, whole))
+  claim way.has_on(plus_whole(a, whole), side, plus_whole(x, whole))
 
   factors.adding_a_multiple_keeps_coprime(a.numerator, a.denominator, whole)
 }
@@ -99,10 +99,12 @@ proof fn shift_keeps_better(a: Exact, b: Exact, x: Exact, whole: Int) {
   require (whole >= 0 and x.numerator >= 0) or (whole <= 0 and x.numerator <= 0)
   require x.numerator != 0 or a.numerator == 0
 
-  claim shifted(a, whole).is_as_good_as(shifted(b, whole), shifted(x, whole))
+  claim plus_whole(a, whole).is_as_good_as(plus_whole(b, whole), plus_whole(x, whole))
 
-  prove shifted(a, whole).is_closer(shifted(b, whole), shifted(x, whole)) == a.is_closer(b, x)
-  prove shifted(b, whole).is_closer(shifted(a, whole), shifted(x, whole)) == b.is_closer(a, x)
+  prove plus_whole(a, whole).is_closer(plus_whole(b, whole), plus_whole(x, whole))
+    == a.is_closer(b, x)
+  prove plus_whole(b, whole).is_closer(plus_whole(a, whole), plus_whole(x, whole))
+    == b.is_closer(a, x)
 
   if not a.is_closer(b, x) and a.denominator == b.denominator and a != b {
     tie_is_at_midpoint(a.numerator, b.numerator, a.denominator, x)
@@ -116,11 +118,11 @@ proof fn whole_goes_back(measures: [Positive], best: Exact, side: Side, part: Ex
   require part.denominator > 0, way.is_best(best, side, part)
   require (whole >= 0 and part.numerator >= 0) or (whole <= 0 and part.numerator <= 0)
 
-  claim way.is_best(sum, side, shifted(part, whole))
+  claim way.is_best(sum, side, plus_whole(part, whole))
 
   shift_keeps_side(measures, best, side, part, whole)
   exact.found_lowest_terms(
-    shifted(best, whole),
+    plus_whole(best, whole),
     whole * best.denominator + best.numerator,
     best.denominator,
   )
@@ -130,12 +132,12 @@ proof fn whole_goes_back(measures: [Positive], best: Exact, side: Side, part: Ex
   }
 
   prove every other: Exact {
-    if way.has_on(other, side, shifted(part, whole)) {
-      sum.is_as_good_as(other, shifted(part, whole))
+    if way.has_on(other, side, plus_whole(part, whole)) {
+      sum.is_as_good_as(other, plus_whole(part, whole))
     }
   } by {
     // Any rival shifts back to one for the part, where it already lost.
-    shift_keeps_side(measures, other, side, shifted(part, whole), -whole)
-    shift_keeps_better(best, shifted(other, -whole), part, whole)
+    shift_keeps_side(measures, other, side, plus_whole(part, whole), -whole)
+    shift_keeps_better(best, plus_whole(other, -whole), part, whole)
   }
 }

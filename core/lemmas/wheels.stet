@@ -30,7 +30,7 @@ proof fn better_covers_more(best: Pair?, next: Pair, side: Side, x: Exact) {
   }
 }
 
-proof fn covering_all_is_right(best: Pair?, teeth: [Positive], side: Side, x: Exact) {
+proof fn covering_all_is_best(best: Pair?, teeth: [Positive], side: Side, x: Exact) {
   spec way = Allowed.wheels(teeth)
 
   require side != :closest, x.denominator > 0, is_candidate(best, teeth, side, x)
@@ -38,7 +38,7 @@ proof fn covering_all_is_right(best: Pair?, teeth: [Positive], side: Side, x: Ex
     every j in 0..teeth.size { i == j or covers(best, teeth[i], teeth[j], side, x) }
   }
 
-  claim is_right(best, teeth, side, x)
+  claim is_best_pair(best, teeth, side, x)
 
   prove every other: Exact {
     if way.has_on(other, side, x) { best is some(pair) and is_on(other, side, pair.exact()) }
