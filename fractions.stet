@@ -100,7 +100,7 @@ pub fn Fraction.new(numerator: T, denominator: T) -> Fraction<T> fails Problem {
 pub fn Fraction.whole(number: T) -> Fraction<T> {
   claim result.numerator == number and result.is_whole()
 
-  proof factors.coprime_by_sum(number.wide(), 1, 0, 1)
+  proof exact.whole_is_in_lowest_terms(number.wide())
   Fraction { numerator: number, denominator: T.narrow(1) }
 }
 

@@ -92,7 +92,7 @@ pub proof fn total_counts_every_unit(lengths: [Exact], counts: [Int], unit: Int)
   claim total_of(lengths) == lowest_terms(counts.sum(), unit)
 
   if lengths.is_empty() {
-    factors.coprime_by_sum(0, 1, 0, 1)
+    exact.whole_is_in_lowest_terms(0)
     return
   }
 
@@ -179,7 +179,7 @@ pub proof fn only_one_is_best(way: Allowed, a: Exact, b: Exact, side: Side, targ
   if a != b {
     // They could only be x and -x, with a target of 0, which is then allowed too.
     prove a.denominator == b.denominator and a.numerator == -b.numerator and target.numerator == 0
-    factors.coprime_by_sum(0, 1, 0, 1)
+    exact.whole_is_in_lowest_terms(0)
   }
 }
 

@@ -1,5 +1,8 @@
 // The last step of choosing an allowed fraction. Each way of allowing fractions finds its nearest
 // below the target and its nearest above, and the answer is always one of those two.
+//
+// Measures and wheels call `pick`, which works out the two distances with big integers. The search
+// in limited.stet already has them, so it goes straight to `better`.
 
 import big { Integer }
 import ../fractions { Side }

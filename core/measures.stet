@@ -43,6 +43,9 @@ fn nearest(part: Ratio, measures: [Positive], side: Side) -> Ratio {
   claim way.is_best(result.exact(), side, part.exact())
 
   (rule, outward) = if side == :at_most { (Round.floor, -1) } else { (Round.ceiling, 1) }
+
+  // The part is between -1 and 1, and every measure can make those. So the one on this side is
+  // allowed and is as far out as a candidate can be, which makes it a safe best to start from.
   var best = ratio.whole(outward)
   for at, measure in measures {
     invariant way.has_on(best.exact(), side, part.exact())

@@ -88,6 +88,7 @@ fn places_before_cycle(denominator: Positive) -> Int {
 
   var rest = denominator, fives = 0
   while rest % 5 == 0 {
+    // Each turn takes at least 4 from rest, which keeps fives under 2^62, so it can't overflow.
     invariant rest > 0 and 0 <= 4 * fives <= denominator - rest
     invariant fives + factor_count(rest, 5) == factor_count(denominator, 5)
     decreases rest

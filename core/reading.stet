@@ -130,6 +130,8 @@ fn read_mantissa(text: Str) -> Large fails Problem {
 fn shift_point(edit written: Large, exponent: Str, digit_count: Size) fails Problem {
   spec start = (old written).exact()
 
+  // No text has more than 2^48 bytes. So a distance that's too large for a Size is also far past
+  // all the digits, and it's right to call that an overflow.
   proved require has_few_digits(start, digit_count) and digit_count <= 1 << 48
   claim if notation.with_exponent(start, exponent) is some(x) {
     x.denominator > 0

@@ -19,6 +19,9 @@ pub fn closest(target: Ratio, teeth: [Positive], side: Side) -> Pair? {
   above = nearest(target, teeth, :at_least)
   chosen = choice.pick(reduced(below), reduced(above), target, side)
   prove choice.is_best_ratio(chosen, Allowed.wheels(teeth), side, target.exact())
+
+  // A tie goes by lowest terms, so `pick` is given ratios, and its answer is matched back to a
+  // pair. If both pairs have that ratio, each is the smallest that does, so they're the same pair.
   if chosen == reduced(below) { below } else { above }
 }
 

@@ -80,7 +80,7 @@ proof fn zero_is_best(limits: Limits, x: Exact) {
 
   claim limits.allowed().is_best(zero, :closest, x)
 
-  factors.coprime_by_sum(0, 1, 0, 1)
+  exact.whole_is_in_lowest_terms(0)
 }
 
 proof fn same_value_has_same_best(limits: Limits, found: Exact, x: Exact, same: Exact) {

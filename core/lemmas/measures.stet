@@ -127,7 +127,7 @@ proof fn whole_goes_back(measures: [Positive], best: Exact, side: Side, part: Ex
     best.denominator,
   )
   if part.numerator == 0 {
-    factors.coprime_by_sum(0, 1, 0, 1)
+    exact.whole_is_in_lowest_terms(0)
     prove best.numerator == 0
   }
 
