@@ -152,6 +152,23 @@ pub proof fn negating_keeps_terms(x: Exact) {
   found_lowest_terms(lowest.negated(), -x.numerator, x.denominator)
 }
 
+// Two fractions that are each a count of one unit add up to the sum of those counts.
+pub proof fn counts_add_up(a: Exact, in_a: Int, b: Exact, in_b: Int, unit: Int) {
+  require unit > 0,
+    a.denominator > 0,
+    b.denominator > 0,
+    a.has_value(in_a, unit),
+    b.has_value(in_b, unit)
+  claim a.plus(b) == lowest_terms(in_a + in_b, unit)
+
+  lowest_terms_are_right(in_a + in_b, unit)
+  found_lowest_terms(
+    lowest_terms(in_a + in_b, unit),
+    a.numerator * b.denominator + b.numerator * a.denominator,
+    a.denominator * b.denominator,
+  )
+}
+
 pub proof fn order_carries_over(a: Exact, b: Exact, c: Exact) {
   require a.denominator > 0, b.denominator > 0, c.denominator > 0
 
