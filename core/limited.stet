@@ -102,6 +102,7 @@ pub inline fn closest(n: Wide, d: Divisor, limits: Limits, side: Side) -> Ratio?
 
   claim is_best_ratio(result, limits.allowed(), side, x)
   claim if result is some(found) { min(n, 0) <= found.numerator <= max(n, 0) }
+  claim terminates
 
   whole = n.floor_div(d)
   if whole * d == n and limits.has_room_for(Terms { top: whole, bottom: 1 }) {

@@ -81,6 +81,17 @@ proof fn zero_is_best(limits: Limits, x: Exact) {
   claim limits.allowed().is_best(zero, :closest, x)
 
   exact.whole_is_in_lowest_terms(0)
+  prove every other: Exact {
+    if limits.allowed().has(other) { zero.is_as_good_as(other, x) }
+  } by {
+    zero_is_as_good(other, x)
+  }
+}
+
+proof fn zero_is_as_good(other: Exact, x: Exact) {
+  require Value.tiny.describes(x), 0 < other.denominator <= ratio.widest
+
+  claim Exact { numerator: 0, denominator: 1 }.is_as_good_as(other, x)
 }
 
 proof fn same_value_has_same_best(limits: Limits, found: Exact, x: Exact, same: Exact) {
