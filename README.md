@@ -1,7 +1,17 @@
 # fractions
-Exact fractions for Stet, in lowest terms, over an integer type that you choose: i8, i16, i32, Int, u8, u16, u32 or u64. A third times three is one, and an answer that doesn't fit is a failure and never a wrong number.
+This Stet package is for programs that scale recipes, gears or pictures, and need a third times three to equal one. You bring whole numbers, decimal text or floats, and get exact fractions that you can calculate with, round, print, or match to the cups or gear wheels that you have.
 
-Add this folder to your project with `stet add DIR local/fractions`, and import it:
+Each fraction is in lowest terms, over an integer type that you choose: i8, i16, i32, Int, u8, u16, u32 or u64. An answer that doesn't fit that type is a failure, and never a wrong number.
+
+## Getting started
+You need `stet` and a copy of this package. In an empty folder, create a program and add the package to it. If your copy isn't at ../fractions, give its path instead.
+
+```sh
+stet new . tool empty
+stet add ../fractions local/fractions
+```
+
+Replace what's in src/main.stet with this:
 
 ```stet
 import local/fractions { Fraction }
@@ -24,8 +34,20 @@ fn main() {
 }
 ```
 
-demo/main.stet is a longer program, which scales a recipe, chooses gears and resizes a picture.
+Then `stet run` prints:
 
+```text
+1
+7/12 is 0.58(3)
+5/8
+355/113
+2/5
+the answer doesn't fit the integer type
+```
+
+For a longer program, which scales a recipe, chooses gears and resizes a picture, run `stet run demo/main.stet` in this package's folder.
+
+## The calls
 | To | Call |
 |-|-|
 | Make one | `Fraction(3, 4)`, `Fraction.whole(2)`, or `x.convert<u8>()` from another integer type |
@@ -98,14 +120,20 @@ A limit or a listed number of 0 or less fails with `:not_positive`. If nothing i
 `closest_wheels` tries every pair. That takes about a hundredth of a second for 1,000 wheels, and a hundred times as long for ten times as many.
 
 ## What's proved
-These hold for all eight integer types, and for every input, so long as the call doesn't run out of memory.
+The proofs hold for all eight integer types, and for every input, so long as the call doesn't run out of memory.
+
+You'll rely on these the most:
 - Every fraction is in lowest terms, so equal fractions have the same numerator and the same positive denominator.
 - Comparison and `sign` give the right answer, and never overflow.
 - Making a fraction from integers, converting it to another integer type and arithmetic all give the exact answer. They fail only for a division by zero, or when the answer's lowest terms don't fit the type.
+- `closest` keeps to the denominator limit, and no fraction within the limit is closer. A tie goes to the smaller denominator, and then toward 0. It never overflows.
+- Whatever `"{x}"`, `to_mixed` or `to_decimal` prints, `parse` reads back as the same fraction.
+- Every call ends, and none panics.
+
+The other calls are proved too:
 - `total` and `product` give the exact answer for any list, in any order. They overflow only if that answer's lowest terms don't fit, however large the steps are. For a list of two, they give what `add` and `mul` do, or fail as those do.
 - `round`, `round_to` and `scale` follow the rule that you name, and overflow only if the rounded answer doesn't fit.
 - `to_fixed` follows the rule too. It prints exactly the places that you ask for, and a minus sign only if the rounded number is below 0.
-- `closest` keeps to the denominator limit, and no fraction within the limit is closer. A tie goes to the smaller denominator, and then toward 0. It never overflows.
 - `closest_to_float` chooses as `closest` does, for any finite float, however large or small. It overflows only if that closest fraction doesn't fit.
 - `from_float` gives a finite float's exact value, and overflows only if that doesn't fit.
 - `closest_within`, `closest_measure` and `closest_wheels` give a fraction that you allowed, on the side that you asked for. No allowed fraction on that side is closer, and ties go as for `closest`. They fail with `:not_positive` exactly when a limit or a listed number is 0 or less, and with `:nothing_allowed` only when that's true.
@@ -114,8 +142,6 @@ These hold for all eight integer types, and for every input, so long as the call
 - `simplest_between` gives a fraction that's between the two, and no other there has a smaller denominator or a numerator nearer to 0. It fails only if no fraction of the type is between them.
 - `parse` gives the exact value of a fraction, a mixed number or a decimal. It fails only if the text isn't in a form that it takes, divides by zero or has lowest terms that don't fit, and it says which. Those forms are in the table above, and don't include "1½", "1,000", "3/-4" or "1 3/2".
 - `to_decimal` prints the exact decimal, and no other decimal for that fraction has fewer places. It fails exactly when every one has more than `max_places`.
-- Whatever `"{x}"`, `to_mixed` or `to_decimal` prints, `parse` reads back as the same fraction.
-- Every call ends, and none panics.
 
 ## Where the proofs stop
 - **Memory and time.** No proof says how long a call takes, or rules out running out of memory, which stops the program. `to_fixed` needs about two bytes for each place, so a billion places take 2 GB. `to_decimal` needs about one for each place that it works out, up to `max_places`, even if it then fails. `parse` needs more for a longer text, and `total` and `product` for a longer list. If a count of places, a text or a list comes from outside, limit it first.
@@ -123,13 +149,19 @@ These hold for all eight integer types, and for every input, so long as the call
 - **Stet's libraries.** The proofs rely on the claims of `std` and `big`, which are proved separately.
 
 ## What's only tested
-- Which of the texts for a value is printed, such as "1 1/2" and not "3/2" from `to_mixed`, or "0.5" and not ".5" from `to_decimal`.
-- That a numerator with a space in its thousands is refused, unless the text is also how a mixed number is written.
-- That `<` and `sorted` on fractions don't compile, since they would compare the numerators first.
-- That the order of a list of measures or wheels doesn't matter, and that 1,000 wheels take under a second.
-- That 100,000 lengths in sixteenths are totaled in under half a second.
-- That `to_float` gives the nearest float, and 0.0 for 0.
-- That a fraction comes back the same through JSON.
-- The words of each `Problem`.
+Tests check each of these, and no proof covers them.
+- A value is printed in the usual way, such as "1 1/2" and not "3/2" from `to_mixed`, or "0.5" and not ".5" from `to_decimal`.
+- A numerator with a space in its thousands is refused, unless the text is also how a mixed number is written.
+- `<` and `sorted` on fractions don't compile, since they would compare the numerators first.
+- The order of a list of measures or wheels doesn't matter, and 1,000 wheels take under a second.
+- 100,000 lengths in sixteenths are totaled in under half a second.
+- `to_float` gives the nearest float, and 0.0 for 0.
+- A fraction comes back the same through JSON.
+- Each `Problem` prints its own message.
 
 The tests compare with big integers, with continued fractions, with long division by hand, and with trying every fraction.
+
+## Changing the package
+fractions.stet has the public calls, each with its claims. They do their work through the modules in core/, whose longer proofs are in core/lemmas/. The top of proved.stet says what backs each rule in NOTES.md. The tests are in tests/, and the scripts that try large inputs and misuse are in test/.
+
+Run `stet test` as you work. A change is done when `stet prove --thorough` and `stet test --thorough --scripts` both pass.
