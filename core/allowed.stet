@@ -132,7 +132,6 @@ pub proof fn best_is_closest(best: Exact, target: Exact, limit: Int) {
     factors.equal_terms_are_multiples(
       lowest.numerator, lowest.denominator, other.numerator, other.denominator,
     )
-    prove Allowed.denominator(limit).has_on(lowest, :closest, target)
     larger_terms_do_no_better(best, lowest, other.denominator / lowest.denominator, target)
   }
 }
@@ -146,8 +145,4 @@ proof fn larger_terms_do_no_better(best: Exact, rival: Exact, factor: Int, targe
   require rival.denominator > 0, factor > 0, best.is_as_good_as(rival, target)
 
   claim best.is_as_good_as(larger, target)
-
-  prove magnitude(larger.numerator * target.denominator - target.numerator * larger.denominator)
-    == factor
-      * magnitude(rival.numerator * target.denominator - target.numerator * rival.denominator)
 }

@@ -113,8 +113,6 @@ pub proof fn lowest_terms_are_right(numerator: Int, denominator: Int) {
 
 pub proof fn whole_is_in_lowest_terms(number: Int) {
   claim Exact { numerator: number, denominator: 1 }.is_in_lowest_terms()
-
-  factors.coprime_by_sum(number, 1, 0, 1)
 }
 
 pub proof fn one_form_for_each_value(a: Exact, b: Exact) {

@@ -48,6 +48,7 @@ fn nearest(part: Ratio, measures: [Positive], side: Side) -> Ratio {
   // allowed and is as far out as a candidate can be, which makes it a safe best to start from.
   var best = ratio.whole(outward)
   for at, measure in measures {
+    // The best so far is allowed on that side, and no measure that's been tried gets nearer.
     invariant way.has_on(best.exact(), side, part.exact())
     invariant every k in 0..at {
       is_on(multiple(part.exact(), measures[k], side), side, best.exact())

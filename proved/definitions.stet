@@ -121,10 +121,7 @@ pub proof fn total_counts_every_unit(lengths: [Exact], counts: [Int], unit: Int)
 
   claim total_of(lengths) == lowest_terms(counts.sum(), unit)
 
-  if lengths.is_empty() {
-    exact.whole_is_in_lowest_terms(0)
-    return
-  }
+  if lengths.is_empty() { return }
 
   last = lengths.size - 1
   total_counts_every_unit(lengths[..last], counts[..last], unit)
@@ -189,8 +186,6 @@ pub proof fn only_one_is_best(way: Allowed, a: Exact, b: Exact, side: Side, targ
   }
 
   claim a == b
-
-  prove a.is_as_good_as(b, target) and b.is_as_good_as(a, target)
 
   if a != b {
     // They could only be x and -x, with a target of 0, which is then allowed too.

@@ -138,7 +138,6 @@ proof fn remainder_comes_back(
   claim shape.cycle > 0 and first * pow10(shape.cycle) % d == first
 
   k = scale * shape.nines() / d
-  prove scale * shape.nines() == k * d
 
   // So d divides the remainder times the nines, which are 10^cycle - 1.
   prove first * shape.nines() == (start * k - digits * shape.nines()) * d

@@ -80,7 +80,6 @@ proof fn zero_is_best(limits: Limits, x: Exact) {
 
   claim limits.allowed().is_best(zero, :closest, x)
 
-  exact.whole_is_in_lowest_terms(0)
   prove every other: Exact {
     if limits.allowed().has(other) { zero.is_as_good_as(other, x) }
   } by {

@@ -101,6 +101,7 @@ proof fn shift_keeps_better(a: Exact, b: Exact, x: Exact, whole: Int) {
 
   claim plus_whole(a, whole).is_as_good_as(plus_whole(b, whole), plus_whole(x, whole))
 
+  // Whichever of the two was closer still is.
   prove plus_whole(a, whole).is_closer(plus_whole(b, whole), plus_whole(x, whole))
     == a.is_closer(b, x)
   prove plus_whole(b, whole).is_closer(plus_whole(a, whole), plus_whole(x, whole))
@@ -121,15 +122,16 @@ proof fn whole_goes_back(measures: [Positive], best: Exact, side: Side, part: Ex
   claim way.is_best(sum, side, plus_whole(part, whole))
 
   shift_keeps_side(measures, best, side, part, whole)
+
+  // Adding a whole number leaves nothing to cancel, so that is the sum.
   exact.found_lowest_terms(
     plus_whole(best, whole),
     whole * best.denominator + best.numerator,
     best.denominator,
   )
-  if part.numerator == 0 {
-    exact.whole_is_in_lowest_terms(0)
-    prove best.numerator == 0
-  }
+
+  // A part of 0 is allowed, so it's its own best.
+  if part.numerator == 0 { exact.whole_is_in_lowest_terms(0) }
 
   prove every other: Exact {
     if way.has_on(other, side, plus_whole(part, whole)) {

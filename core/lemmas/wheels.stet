@@ -52,7 +52,6 @@ proof fn covering_all_is_best(best: Pair?, teeth: [Positive], side: Side, x: Exa
     } by {
       listed = Exact { numerator: teeth[i], denominator: teeth[j] }
       allowed.side_carries_over(listed, other, x, side)
-      if best is some(pair) { allowed.side_carries_over(other, listed, pair.exact(), side) }
     }
   }
 
