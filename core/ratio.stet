@@ -14,7 +14,9 @@ pub type Wide = i128 where -widest <= it <= widest
 // A denominator, a limit, a measure or a count of teeth.
 pub type Positive = i128 where 0 < it <= widest
 
-pub type Ratio { pub readonly numerator: Wide, pub readonly denominator: Positive }
+// The denominator isn't declared as a Positive, since that makes arithmetic a little slower.
+pub type Ratio { pub readonly numerator: Wide, pub readonly denominator: Wide }
+  where denominator > 0
   claim are_coprime(@numerator, @denominator)
 
 pub spec fn Ratio.exact(self) -> Exact {
@@ -22,7 +24,8 @@ pub spec fn Ratio.exact(self) -> Exact {
 }
 
 // For terms that are known to have no common factor.
-pub fn Ratio.new(numerator: Wide, denominator: Positive) -> Ratio {
+pub fn Ratio.new(numerator: Wide, denominator: Wide) -> Ratio {
+  require denominator > 0
   proved require are_coprime(numerator, denominator)
   claim result.numerator == numerator and result.denominator == denominator
 

@@ -28,7 +28,7 @@ pub fn between(low: Ratio, high: Ratio, ends: Ends) -> Ratio? {
 
 // The least gap that puts a fraction outside the range. An end that's excluded is outside already,
 // so a side of the search may land on it, but has to stop short of one that's included.
-fn clearance(ends: Ends) -> i128 {
+fn clearance(ends: Ends) -> Int {
   if ends == :included { 1 } else { 0 }
 }
 
