@@ -162,6 +162,6 @@ Tests check each of these, and no proof covers them.
 The tests compare with big integers, with continued fractions, with long division by hand, and with trying every fraction.
 
 ## Changing the package
-fractions.stet has the public calls, each with its claims. They do their work through the modules in core/, whose longer proofs are in core/lemmas/. The top of proved.stet says what backs each rule in NOTES.md. The tests are in tests/, and the scripts that try large inputs and misuse are in test/.
+fractions.stet has the public calls, each with its claims. They do their work through the modules in core/, whose longer proofs are in core/lemmas/. The top of proved.stet says what backs each rule in NOTES.md. The tests are in tests/, and the scripts that try large inputs and callers' programs are in test/.
 
 Run `stet test` as you work. A change is done when `stet prove --thorough` and `stet test --thorough --scripts` both pass.

@@ -47,7 +47,7 @@ spec fn Value.describes(self, x: Exact) -> Bool {
 }
 
 fn value_of(x: F64) -> Value {
-  proved require x.is_finite()
+  require x.is_finite()
   claim result.describes(exact_value(x))
 
   if x == 0.0 { return :terms(0, 1) }
@@ -77,7 +77,7 @@ fn value_of(x: F64) -> Value {
 pub fn exactly(x: F64) -> Ratio? {
   spec value = exact_value(x)
 
-  proved require x.is_finite()
+  require x.is_finite()
   claim ratio.is_answer(result, lowest_terms(value.numerator, value.denominator))
 
   proof lowest_terms_of_value(value_of(x), value)
@@ -91,7 +91,7 @@ pub fn exactly(x: F64) -> Ratio? {
 pub inline fn closest(x: F64, limits: Limits) -> Ratio? {
   spec value = exact_value(x)
 
-  proved require x.is_finite()
+  require x.is_finite()
   claim if result is some(found) {
     limits.allowed().is_best(found.exact(), :closest, value)
   } else {

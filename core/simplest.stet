@@ -33,7 +33,8 @@ fn clearance(ends: Ends) -> Int {
 }
 
 fn between_positive(low: Ratio, high: Ratio, ends: Ends) -> Ratio? {
-  proved require are_in_order(low.exact(), high.exact(), ends) and low.numerator >= clearance(ends)
+  proved require are_in_order(low.exact(), high.exact(), ends)
+  proved require low.numerator > 0 or (low.numerator == 0 and ends == :excluded)
   claim if result is some(found) { is_inside(found.exact(), low.exact(), high.exact(), ends) }
   claim every other: Exact {
     if is_inside(other, low.exact(), high.exact(), ends) { beats(result, other) }
