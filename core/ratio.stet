@@ -14,7 +14,6 @@ pub type Wide = i128 where -widest <= it <= widest
 // A denominator, a limit, a measure or a count of teeth.
 pub type Positive = i128 where 0 < it <= widest
 
-// The denominator isn't declared as a Positive, since that makes arithmetic a little slower.
 pub type Ratio { pub readonly numerator: Wide, pub readonly denominator: Wide }
   where denominator > 0
   claim are_coprime(@numerator, @denominator)
@@ -23,7 +22,8 @@ pub spec fn Ratio.exact(self) -> Exact {
   Exact { numerator: @numerator, denominator: @denominator }
 }
 
-// For terms that are known to have no common factor.
+// For terms that are known to have no common factor. Taking the denominator as a Positive would add
+// a few instructions to most calls.
 pub fn Ratio.new(numerator: Wide, denominator: Wide) -> Ratio {
   require denominator > 0
   proved require are_coprime(numerator, denominator)
