@@ -86,8 +86,8 @@ pub fn exactly(x: F64) -> Ratio? {
 }
 
 // Returns the closest fraction to a finite float's exact value that's within the limits. It's none
-// if a Ratio can't hold that, which a limit on the numerator rules out. It's inline for the same
-// reason as `limited.closest`.
+// if a Ratio can't hold that, which a limit on the numerator rules out. It's inline so that
+// each caller goes straight to its own copy of the search.
 pub inline fn closest(x: F64, limits: Limits) -> Ratio? {
   spec value = exact_value(x)
 

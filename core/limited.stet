@@ -39,8 +39,9 @@ inline fn Limits.advance(self, from: Terms, to: Terms, steps: i128) -> (Terms, i
   end = from.toward(to, steps)
   if @has_room_for(end) { return (end, steps) }
 
+  // Denominators within the limit fit in u64s, which are quicker to divide.
   var most = steps
-  if end.bottom > @bottom { most = (@bottom - from.bottom) / to.bottom }
+  if end.bottom > @bottom { most = i128(u64(@bottom - from.bottom) / u64(to.bottom)) }
   if @top is some(top) and end.top.abs() > top {
     most = min(most, (top - from.top.abs()) / to.top.abs())
   }
@@ -48,8 +49,9 @@ inline fn Limits.advance(self, from: Terms, to: Terms, steps: i128) -> (Terms, i
   (from.toward(to, most), most)
 }
 
-// The fractions on each side of n/d, and how far each is from it, times d and its own denominator.
-type Neighbors { left: Terms, right: Terms, left_gap: i128, right_gap: i128 }
+// The fractions on each side of n/d, and how far the left is from it, times d and its own
+// denominator.
+type Neighbors { left: Terms, right: Terms, left_gap: i128 }
 
 // Closes in on n/d from the whole numbers on each side, until the left is n/d itself or nothing
 // between the two is within the limits.
@@ -61,7 +63,6 @@ inline fn neighbors(n: Wide, d: Divisor, whole: Wide, limits: Limits) -> Neighbo
   claim surround(result.left.exact(), result.right.exact(), x)
   claim limits.admit(result.left.exact()) and limits.admit(result.right.exact())
   claim result.left_gap == gap(result.left.exact(), x)
-    and result.right_gap == gap(x, result.right.exact())
   claim result.left_gap == 0
     or not limits.admit(moved(result.left.exact(), result.right.exact(), 1))
   claim terminates
@@ -90,14 +91,28 @@ inline fn neighbors(n: Wide, d: Divisor, whole: Wide, limits: Limits) -> Neighbo
     }
   }
 
-  Neighbors { left, right, left_gap, right_gap }
+  Neighbors { left, right, left_gap }
 }
 
 // Returns the closest fraction to n/d on that side that's within the limits, if there is one.
 //
-// This and its helpers are inline for speed. A caller that doesn't limit the numerator gets a copy
-// with those tests left out, and is about a tenth faster for it.
+// There's one search, which is compiled twice. A denominator limit alone is the common case, and
+// its copy is a tenth or more faster for having no tests of the numerator or the side. The copies
+// have functions of their own, since one in each generic caller takes minutes longer to prove.
 pub inline fn closest(n: Wide, d: Divisor, limits: Limits, side: Side) -> Ratio? {
+  if limits.top is none and side == :closest { return search_by_denominator(n, d, limits.bottom) }
+  search_in_general(n, d, limits, side)
+}
+
+fn search_by_denominator(n: Wide, d: Divisor, bottom: Positive) -> Ratio {
+  search(n, d, Limits { top: none, bottom }, :closest) else never
+}
+
+fn search_in_general(n: Wide, d: Divisor, limits: Limits, side: Side) -> Ratio? {
+  search(n, d, limits, side)
+}
+
+inline fn search(n: Wide, d: Divisor, limits: Limits, side: Side) -> Ratio? {
   spec x = Exact { numerator: n, denominator: d }
 
   claim is_best_ratio(result, limits.allowed(), side, x)
@@ -116,7 +131,7 @@ pub inline fn closest(n: Wide, d: Divisor, limits: Limits, side: Side) -> Ratio?
     return if side == outward { none } else { ratio.whole(end) }
   }
 
-  Neighbors { left, right, left_gap, right_gap } = neighbors(n, d, whole, limits)
+  Neighbors { left, right, left_gap } = neighbors(n, d, whole, limits)
   proof neighbors_are_reduced(left.exact(), right.exact())
   low = Ratio(left.top, left.bottom)
   if left_gap == 0 { return low }
@@ -128,9 +143,10 @@ pub inline fn closest(n: Wide, d: Divisor, limits: Limits, side: Side) -> Ratio?
     :at_least => high
     :closest => {
       // `choice.pick` would find the distances with big integers, which doubles the time of a call.
-      // Here the gaps give them, and the two products add up to d, so neither overflows.
+      // Here the gap gives them. Times all three denominators, they're to_low and d - to_low.
       proof made_of_neighbors(left.exact(), right.exact(), x)
-      best = choice.better(low, high, left_gap * right.bottom - right_gap * left.bottom)
+      to_low = left_gap * high.denominator
+      best = choice.better(low, high, 2 * to_low - d)
       proof allowed.better_is_best(limits.allowed(), low.exact(), high.exact(), best.exact(), x)
       best
     }
