@@ -56,6 +56,8 @@ fn nearest(part: Ratio, measures: [Positive], side: Side) -> Ratio {
 
     proof multiple_is_allowed(part.exact(), measure, side)
     candidate = rounding.round_to(part, measure, rule) else never
+
+    // Rounding toward this side gives the measure's nearest multiple there.
     prove candidate.exact() == multiple(part.exact(), measure, side)
     if best.compare(candidate) == outward {
       prove every k in 0..at {

@@ -50,8 +50,10 @@ proof fn covering_all_is_best(best: Pair?, teeth: [Positive], side: Side, x: Exa
         }
       }
     } by {
+      // The wheels that make this rival are on the same side of x, so the best covers them.
       listed = Exact { numerator: teeth[i], denominator: teeth[j] }
       allowed.side_carries_over(listed, other, x, side)
+      if best is some(pair) { allowed.side_carries_over(other, listed, pair.exact(), side) }
     }
   }
 
